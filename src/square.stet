@@ -1,0 +1,69 @@
+// The life of one square: mapped, reviewed, reopened, and outdated by newer imagery.
+import ./volunteer { Volunteer }
+
+// The quarters of an approved square share its approval, and the number says that it's the same
+// one.
+pub data Approval { number: Int, reviewer: Volunteer, mapper: Volunteer }
+
+pub type Status =
+  | unmapped
+  | mapped(Volunteer)  // It's waiting for a review of this volunteer's work.
+  | approved(Approval)
+  | rejected(Volunteer)  // This volunteer's work has to be done again.
+  | outdated             // It was traced from imagery that has since been replaced.
+
+pub type Square {
+  pub readonly status: Status,
+
+  // Everyone who has ever mapped it, or a square that it was split from. Newer imagery doesn't
+  // clear this, since their tracing is still on the map.
+  pub readonly mappers: List<Volunteer>,
+
+  // When the newest imagery that covers all of it was taken.
+  pub readonly imagery: Moment,
+}
+  claim if @status is :approved(approval) { not @mappers.has(approval.reviewer) }
+
+pub fn Square.new(imagery: Moment) -> Square { Square { status: :unmapped, mappers: [], imagery } }
+
+// Mapping is a fact, so no status refuses it. If it did, the second of two people who traced a
+// square at once would be free to approve it. An approval doesn't cover tracing that came after it.
+pub fn Square.map(edit self, mapper: Volunteer) {
+  @status = :mapped(mapper)
+  @mappers.push_unique(mapper)
+}
+
+pub fn Square.approve(edit self, approval: Approval) {
+  proved require @status == :mapped(approval.mapper) and not @mappers.has(approval.reviewer)
+
+  @status = :approved(approval)
+}
+
+// Returns whose work a reviewer would be judging, or none if there's nothing to judge.
+pub fn Square.author(self) -> Volunteer? {
+  match @status {
+    :mapped(mapper) => mapper
+    :approved(approval) => approval.mapper
+    :unmapped | :rejected(_) | :outdated => none
+  }
+}
+
+pub fn Square.reject(edit self) {
+  mapper = @author() else panic("only work that's been mapped is rejected")
+  @status = :rejected(mapper)
+}
+
+// Sends the square back for review, if it's this reviewer who approved it.
+pub fn Square.reopen(edit self, reviewer: Volunteer) {
+  if @status is :approved(approval) and approval.reviewer == reviewer {
+    @status = :mapped(approval.mapper)
+  }
+}
+
+// Imagery of only a part outdates the work too. It doesn't change the square's date, so that the
+// same pictures of the other parts are still seen to be newer when they arrive.
+pub fn Square.add_imagery(edit self, taken: Moment, covers_all: Bool) {
+  if taken <= @imagery { return }
+  if @status is not :unmapped { @status = :outdated }
+  if covers_all { @imagery = taken }
+}

@@ -1,0 +1,49 @@
+import ./fixtures { day, person }
+
+fn approved_square() -> Square {
+  var square = Square.new(day(5))
+  square.map(person("ann"))
+  square.approve(Approval { number: 1, reviewer: person("rex"), mapper: person("ann") })
+  square
+}
+
+test "mapping an approved square sends it for review again, and keeps both mappers" {
+  var square = approved_square()
+  square.map(person("bob"))
+  expect square.status == :mapped(person("bob"))
+  expect square.mappers == [person("ann"), person("bob")]
+}
+
+test "a rejection names the mapper, and not the reviewer who is overturned" {
+  var square = approved_square()
+  square.reject()
+  expect square.status == :rejected(person("ann"))
+}
+
+test "only the given reviewer's approval is reopened" {
+  var square = approved_square()
+  square.reopen(person("sue"))
+  expect square == approved_square()
+  square.reopen(person("rex"))
+  expect square.status == :mapped(person("ann"))
+}
+
+test "imagery that's no newer changes nothing" {
+  var square = approved_square()
+  square.add_imagery(day(each(4, 5)), covers_all: each(true, false))
+  expect square == approved_square()
+}
+
+test "newer imagery outdates the work, and only a whole picture sets the date" {
+  var square = approved_square()
+  square.add_imagery(day(7), covers_all: false)
+  expect square.status == :outdated and square.imagery == day(5)
+  square.add_imagery(day(6), covers_all: true)
+  expect square.imagery == day(6) and square.mappers == [person("ann")]
+}
+
+test "a square that nobody has mapped has no work to outdate" {
+  var square = Square.new(day(5))
+  square.add_imagery(day(6), covers_all: true)
+  expect square == Square.new(day(6))
+}
