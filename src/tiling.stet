@@ -1,0 +1,69 @@
+// The current squares of one cell of the grid. Each is known by the quarters that lead to it.
+import ./grid { Quarter }
+import ./square { Square }
+import ./volunteer { Volunteer }
+
+// Two squares share ground only if one is inside the other.
+pub fn overlaps(one: [Quarter], other: [Quarter]) -> Bool {
+  one.starts_with(other) or other.starts_with(one)
+}
+
+pub type Tiling { pub readonly squares: Map<List<Quarter>, Square> }
+  // No ground is in two squares.
+  claim every one, _ in @squares {
+    every other, _ in @squares { one == other or not overlaps(one, other) }
+  }
+
+  // There's no gap, however small.
+  claim every spot: List<Quarter> {
+    any quarters, _ in @squares { overlaps(quarters, spot) }
+  }
+
+pub fn Tiling.new(imagery: Moment) -> Tiling {
+  Tiling { squares: Map.of_pairs([(List<Quarter>(), Square.new(imagery))]) }
+}
+
+// Whether this is a current square, or one that has been split.
+pub fn Tiling.has_existed(self, quarters: [Quarter]) -> Bool {
+  @squares.has(quarters) or @squares.any((current, _) => current.starts_with(quarters))
+}
+
+// Changes a current square, and keeps it in its place.
+pub fn Tiling.change(edit self, quarters: [Quarter], change: fn(edit Square)) {
+  require @squares.has(quarters)
+
+  change(edit @squares[quarters])
+}
+
+// Each quarter inherits the square's status, mappers and imagery.
+pub fn Tiling.split(edit self, quarters: List<Quarter>) {
+  require @squares.has(quarters)
+
+  parent = @squares.swap_remove(quarters) else panic("it's a current square")
+  @squares[quarters + [:nw]] = parent
+  @squares[quarters + [:ne]] = parent
+  @squares[quarters + [:sw]] = parent
+  @squares[quarters + [:se]] = parent
+}
+
+// If the square was split while it was being mapped, all of its parts have been mapped.
+pub fn Tiling.map(edit self, quarters: [Quarter], mapper: Volunteer) {
+  if edit @squares.get(quarters) is some(square) { return square.map(mapper) }
+
+  for current, edit square in @squares {
+    if current.starts_with(quarters) { square.map(mapper) }
+  }
+}
+
+// The imagery may cover several squares, or only a part of one.
+pub fn Tiling.add_imagery(edit self, quarters: [Quarter], taken: Moment) {
+  for current, edit square in @squares {
+    if overlaps(current, quarters) {
+      square.add_imagery(taken, covers_all: current.starts_with(quarters))
+    }
+  }
+}
+
+pub fn Tiling.reopen(edit self, reviewer: Volunteer) {
+  for _, edit square in @squares { square.reopen(reviewer) }
+}
