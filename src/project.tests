@@ -1,0 +1,126 @@
+import ./fixtures { block, day, person, square_id }
+
+// Two approvals promote, and two overturns demote. The area is A1 to D1, and A2.
+fn new_project() -> Project {
+  Project.new(Setup {
+    area: [block("A1:D1"), block("A1:A2")],
+    imagery_taken: day(5),
+    first_reviewers: [person("rex"), person("sue")],
+    rules: Rules { approvals_to_promote: 2, overturns_to_demote: 2 },
+  })
+}
+
+fn Project.maps(edit self, name: Str, squares: Str) {
+  for square in squares.words() { @apply(:mapped(square_id(square), person(name))) }
+}
+
+fn Project.approves(edit self, name: Str, squares: Str) {
+  for square in squares.words() { @apply(:approved(square_id(square), person(name))) }
+}
+
+fn Project.rejects(edit self, name: Str, squares: Str) {
+  for square in squares.words() { @apply(:rejected(square_id(square), person(name))) }
+}
+
+fn Project.splits(edit self, squares: Str) {
+  for square in squares.words() { @apply(:split(square_id(square))) }
+}
+
+fn Project.trusted(self) -> Text {
+  @squares()
+    .filter_map(((id, square)) => if square.status is :approved(_) { "{id}" } else { none })
+    .join(" ")
+}
+
+test "overlapping blocks give each cell once, and squares are listed in order" {
+  var project = new_project()
+  project.splits("B1 B1.ne")
+  expect project.squares().map(((id, _)) => "{id}").join(" ")
+    == "A1 B1.nw B1.ne.nw B1.ne.ne B1.ne.sw B1.ne.se B1.sw B1.se C1 D1 A2"
+}
+
+test "a mapper can't review any part of their square, whatever came between" {
+  var project = new_project()
+  project.maps("rex", "A1")
+  project.rejects("sue", "A1")
+  project.splits("A1 A1.se")
+  project.apply(:imagery(:block(block("A1")), day(6)))
+  project.maps("ann", "A1.se.nw")
+  expect project.approves("rex", "A1.se.nw") fails :own_work
+  expect project.rejects("rex", "A1.se.nw") fails :own_work
+  project.approves("sue", "A1.se.nw")
+}
+
+test "mapping one quarter doesn't bar its neighbor, but mapping the split parent does" {
+  var project = new_project()
+  project.splits("A1")
+  project.maps("rex", "A1.nw A1.nw")
+  project.maps("ann", "A1.ne")
+  project.approves("rex", "A1.ne")
+  project.maps("sue", "A1")
+  expect project.approves("sue", "A1.sw") fails :own_work
+  expect project.trusted() == ""
+}
+
+test "each refusal has its reason" {
+  var project = new_project()
+  project.splits("B1")
+  project.maps("ann", "A1")
+  expect project.maps("ann", "B2") fails :outside_area
+  expect project.apply(:imagery(:block(block("B2:Z9")), day(6))) fails :outside_area
+  expect project.maps("ann", "A1.nw") fails :no_such_square
+  expect project.splits("B1") fails :already_split
+  expect project.approves("rex", "B1") fails :already_split
+  expect project.approves("bob", "A1") fails :not_qualified
+  expect project.rejects("bob", "A1") fails :not_qualified
+  expect project.approves("rex", "C1") fails :nothing_to_judge
+  project.approves("rex", "A1")
+  expect project.approves("sue", "A1") fails :already_approved
+}
+
+test "a demotion reopens the reviewer's approvals, but not those of someone they promoted" {
+  var project = new_project()
+  project.maps("bob", "A1 B1")
+  project.maps("ann", "C1 D1 A2")
+  project.approves("rex", "A1 B1 C1 D1")
+  project.approves("bob", "A2")
+  project.splits("A1")
+  project.rejects("sue", "C1")
+  expect project.trusted() == "A1.nw A1.ne A1.sw A1.se B1 D1 A2"
+
+  project.rejects("sue", "D1")
+  expect project.trusted() == "A2"
+  expect project.approves(each("rex", "ann"), "B1") fails :not_qualified
+  expect not project.roster.is_qualified(person("bob"))
+  project.approves("sue", "B1")
+}
+
+test "a demoted reviewer can earn their standing again" {
+  var project = new_project()
+  project.maps("ann", "A1 B1 A2")
+  project.approves("rex", "A1 B1")
+  project.rejects("sue", "A1 B1")
+  project.maps("rex", "C1 D1")
+  project.approves("sue", "C1 D1")
+  project.approves("rex", "A2")
+}
+
+test "newer imagery ends an approval until the square is mapped again, and nobody is blamed" {
+  var project = new_project()
+  project.maps("ann", "A1 B1 C1")
+  project.approves("rex", "A1 B1 C1")
+  project.apply(:imagery(:block(block("B1:Z9")), day(7)))
+  expect project.trusted() == "A1" and project.roster.is_qualified(person("ann"))
+  expect project.approves("rex", "B1") fails :nothing_to_judge
+
+  project.maps("ann", "B1")
+  project.approves("rex", "B1")
+  project.apply(:imagery(:square(square_id("B1")), day(6)))  // Older pictures arrive late.
+  expect project.trusted() == "A1 B1"
+}
+
+test "a replay goes on past a refusal" {
+  var project = new_project()
+  split = Event.split(square_id("A1"))
+  expect project.replay([split, split, :split(square_id("A1.nw"))]) == [none, :already_split, none]
+}
