@@ -36,11 +36,30 @@ pub type Project {
   pub readonly roster: Roster,
   approvals_given: Size = 0,
 }
+  // The area never changes, and Tiling's claims say that each of its cells is covered exactly once.
+  claim every method {
+    every cell: Cell { @cells.has(cell) == (old self).cells.has(cell) }
+  }
 
 pub fn Project.new(setup: Setup) -> Project {
+  claim every cell: Cell {
+    result.cells.has(cell) == setup.area.any(block => block.has(cell))
+  }
+
+  claim every id: SquareId {
+    result.square(id) is none or result.square(id)?.status == :unmapped
+  }
+
   var cells = Map<Cell, Tiling>()
+  fresh = Tiling.new(setup.imagery_taken)
   for block in setup.area {
-    for cell in block.cells() { cells[cell] = Tiling.new(setup.imagery_taken) }
+    invariant every _, tiling in cells { identical(tiling, fresh) }
+
+    for cell in block.cells() {
+      invariant every _, tiling in cells { identical(tiling, fresh) }
+
+      cells[cell] = fresh
+    }
   }
 
   Project { cells, roster: Roster.new(setup.rules, setup.first_reviewers) }
@@ -90,6 +109,72 @@ fn Project.touches(self, region: Region) -> Bool {
 
 // Takes the next event of the log, or fails with a Refusal.
 pub fn Project.apply(edit self, event: Event) {
+  spec before = old self
+
+  claim fails == (before.refusal(event) is not none)
+  claim if fails { identical(self, before) }
+
+  // Mapping bars a volunteer from that ground for good.
+  claim if succeeds and event is :mapped(id, mapper) { @is_barred(mapper, id) }
+  claim every volunteer: Volunteer {
+    every id: SquareId {
+      if before.is_barred(volunteer, id) { @is_barred(volunteer, id) }
+    }
+  }
+
+  // A square that's waiting is approved by any qualified reviewer who isn't barred, and nobody
+  // else.
+  claim if event is :approved(id, reviewer) {
+    succeeds
+      == (before.square(id) is some(square)
+        and square.status is :mapped(_)
+        and before.roster.is_qualified(reviewer)
+        and not square.mappers.has(reviewer))
+  }
+
+  claim if succeeds and event is :approved(id, reviewer) { @is_approved_by(id, reviewer) }
+
+  // There's no other way to an approval, apart from inheriting it in a split.
+  claim every id: SquareId {
+    if @square(id) is some(now) and now.status is :approved(approval) {
+      (before.square_or_parent(id) is some(was) and was.status == now.status)
+        or (succeeds and event == :approved(id, approval.reviewer))
+    }
+  }
+
+  // Newer imagery ends the work on every square that it touches, and only mapping brings it back.
+  claim every id: SquareId {
+    if event is :imagery(region, taken)
+        and shares_ground(region, id)
+        and before.square(id) is some(was)
+        and taken > was.imagery {
+      @square(id) is some(now) and not is_traced(now)
+    }
+  }
+
+  claim every id: SquareId {
+    if @square(id) is some(now) and is_traced(now) {
+      (before.square_or_parent(id) is some(was) and is_traced(was))
+        or (event is :mapped(mapped, _) and is_within(id, mapped))
+    }
+  }
+
+  // A square's date only comes from imagery of all of it, so nothing newer is taken for old.
+  claim every id: SquareId {
+    if @square(id) is some(now) {
+      (before.square_or_parent(id) is some(was) and was.imagery == now.imagery)
+        or (event is :imagery(region, taken) and covers(region, id) and now.imagery == taken)
+    }
+  }
+
+  // A demotion leaves the reviewer with no standing and no approvals.
+  claim every reviewer: Volunteer {
+    if @roster.demotions(reviewer) != before.roster.demotions(reviewer) {
+      not @roster.is_qualified(reviewer)
+        and every id: SquareId { not @is_approved_by(id, reviewer) }
+    }
+  }
+
   if @refusal(event) is some(refusal) { fail refusal }
 
   match event {
@@ -101,13 +186,35 @@ pub fn Project.apply(edit self, event: Event) {
     :approved(id, reviewer) => @approve(id, reviewer)
     :rejected(id, reviewer) => @reject(id, reviewer)
     :imagery(:square(id), taken) => @cells[id.cell].add_imagery(id.quarters, taken)
-    :imagery(:block(block), taken) => for cell, edit tiling in @cells {
-      if block.has(cell) { tiling.add_imagery([], taken) }
+    :imagery(:block(block), taken) => @cover_block(block, taken)
+  }
+}
+
+fn Project.cover_block(edit self, block: Block, taken: Moment) {
+  claim every id: SquareId {
+    @square(id) == (old self).square(id).map(was => {
+      if block.has(id.cell) { was.with_imagery(taken, covers_all: true) } else { was }
+    })
+  }
+
+  for cell, edit tiling in @cells {
+    invariant every id: SquareId {
+      @square(id) == (old self).square(id).map(was => {
+        if block.has(id.cell) and not _rest.has(id.cell) {
+          was.with_imagery(taken, covers_all: true)
+        } else {
+          was
+        }
+      })
     }
+
+    if block.has(cell) { tiling.add_imagery([], taken) }
   }
 }
 
 fn Project.approve(edit self, id: SquareId, reviewer: Volunteer) {
+  proved require @refusal(:approved(id, reviewer)) is none
+
   mapper = @square(id)?.author() else panic("a square that's under review has an author")
   @approvals_given += 1
   approval = Approval { number: @approvals_given, reviewer, mapper }
@@ -123,14 +230,55 @@ fn Project.reject(edit self, id: SquareId, reviewer: Volunteer) {
   @roster.add_rejection(mapper)
 
   if status is :approved(approval) and @roster.overturn(approval, reviewer) {
-    for _, edit tiling in @cells { tiling.reopen(approval.reviewer) }
+    @reopen(approval.reviewer)
+  }
+}
+
+fn Project.reopen(edit self, reviewer: Volunteer) {
+  claim every id: SquareId {
+    @square(id) == (old self).square(id).map(was => was.reopened(reviewer))
+  }
+
+  for _, edit tiling in @cells {
+    invariant every id: SquareId {
+      @square(id) == (old self).square(id)
+        .map(was => if _rest.has(id.cell) { was } else { was.reopened(reviewer) })
+    }
+
+    tiling.reopen(reviewer)
   }
 }
 
 // Applies each event in turn, and returns why each was refused, or none if it was accepted.
 pub fn Project.replay(edit self, events: [Event]) -> List<Refusal?> {
+  claim result.size == events.size
+
+  // Nobody approves ground that they mapped earlier in the log.
+  claim every later in 0..events.size {
+    every earlier in 0..later {
+      if is_self_approval(events[earlier], events[later]) {
+        result[earlier] is not none or result[later] is not none
+      }
+    }
+  }
+
   var refusals = List<Refusal?>()
-  for event in events {
+  for at, event in events {
+    invariant refusals.size == at
+    invariant every earlier in 0..at {
+      if refusals[earlier] is none and events[earlier] is :mapped(id, mapper) {
+        @is_barred(mapper, id)
+      }
+    }
+
+    invariant every later in 0..at {
+      every earlier in 0..later {
+        if is_self_approval(events[earlier], events[later]) {
+          refusals[earlier] is not none or refusals[later] is not none
+        }
+      }
+    }
+
     var refusal: Refusal? = none
     @apply(event) catch why { refusal = why }
     refusals.push(refusal)
@@ -148,4 +296,54 @@ pub fn Project.squares(self) -> List<(SquareId, read Square)> {
 
   squares.sort_by(((id, _)) => (id.cell.row, id.cell.column, id.quarters.map(each => Int(each))))
   squares
+}
+
+// The rest are the terms that the claims use.
+
+spec fn is_within(inner: SquareId, outer: SquareId) -> Bool {
+  inner.cell == outer.cell and outer.quarters.is_prefix_of(inner.quarters)
+}
+
+spec fn overlap(one: SquareId, other: SquareId) -> Bool {
+  is_within(one, other) or is_within(other, one)
+}
+
+spec fn covers(region: Region, id: SquareId) -> Bool {
+  match region {
+    :square(outer) => is_within(id, outer)
+    :block(block) => block.has(id.cell)
+  }
+}
+
+spec fn shares_ground(region: Region, id: SquareId) -> Bool {
+  covers(region, id) or (region is :square(part) and is_within(part, id))
+}
+
+// Whether the square has work that's trusted, or that an approval could make trusted.
+spec fn is_traced(square: Square) -> Bool { square.status is :mapped(_) | :approved(_) }
+
+spec fn is_self_approval(earlier: Event, later: Event) -> Bool {
+  earlier is :mapped(mapped, mapper)
+    and later is :approved(approved, reviewer)
+    and mapper == reviewer
+    and overlap(mapped, approved)
+}
+
+// Whether every current square on this ground has the volunteer as one of its mappers.
+spec fn Project.is_barred(self, volunteer: Volunteer, ground: SquareId) -> Bool {
+  every id: SquareId {
+    if overlap(id, ground) and @square(id) is some(square) { square.mappers.has(volunteer) }
+  }
+}
+
+spec fn Project.is_approved_by(self, id: SquareId, reviewer: Volunteer) -> Bool {
+  @square(id) is some(square)
+    and square.status is :approved(approval)
+    and approval.reviewer == reviewer
+}
+
+spec fn Project.square_or_parent(self, id: SquareId) -> Square? {
+  if @square(id) is some(square) { return square }
+  if id.quarters.size == 0 { return none }
+  @square(SquareId { cell: id.cell, quarters: id.quarters[..id.quarters.size - 1] })
 }

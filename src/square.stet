@@ -67,3 +67,21 @@ pub fn Square.add_imagery(edit self, taken: Moment, covers_all: Bool) {
   if @status is not :unmapped { @status = :outdated }
   if covers_all { @imagery = taken }
 }
+
+// What `reopen` and `add_imagery` leave, for claims about many squares at once.
+pub spec fn Square.reopened(self, reviewer: Volunteer) -> Square {
+  if @status is :approved(approval) and approval.reviewer == reviewer {
+    Square { ..self, status: :mapped(approval.mapper) }
+  } else {
+    self
+  }
+}
+
+pub spec fn Square.with_imagery(self, taken: Moment, covers_all: Bool) -> Square {
+  if taken <= @imagery { return self }
+  Square {
+    status: if @status is :unmapped { :unmapped } else { :outdated },
+    mappers: @mappers,
+    imagery: if covers_all { taken } else { @imagery },
+  }
+}

@@ -65,6 +65,10 @@ pub fn Roster.is_qualified(self, volunteer: Volunteer) -> Bool {
   @records.get(volunteer) is some(record) and @rules.qualifies(record)
 }
 
+pub spec fn Roster.demotions(self, volunteer: Volunteer) -> Int {
+  if @records.get(volunteer) is some(record) { record.demotions } else { 0 }
+}
+
 fn Roster.record(edit self, volunteer: Volunteer) -> edit Record {
   @records.get_or_insert(volunteer, Record {})
 }
@@ -82,6 +86,11 @@ pub fn Roster.add_rejection(edit self, mapper: Volunteer) { @record(mapper).reje
 // demoted its reviewer. Correcting one's own mistake isn't held against a reviewer.
 pub fn Roster.overturn(edit self, approval: Approval, challenger: Volunteer) -> Bool {
   claim if result { not @is_qualified(approval.reviewer) }
+  claim every volunteer: Volunteer {
+    @demotions(volunteer)
+      == (old self).demotions(volunteer)
+        + if result and volunteer == approval.reviewer { 1 } else { 0 }
+  }
 
   @record(approval.mapper).credits.swap_remove(approval.number)
   if challenger == approval.reviewer { return false }

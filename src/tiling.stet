@@ -38,6 +38,16 @@ pub fn Tiling.change(edit self, quarters: [Quarter], change: fn(edit Square)) {
 // Each quarter inherits the square's status, mappers and imagery.
 pub fn Tiling.split(edit self, quarters: List<Quarter>) {
   require @squares.has(quarters)
+  claim every other: List<Quarter> {
+    @squares.get(other)
+      == if other == quarters {
+        none
+      } else if other.size == quarters.size + 1 and other.starts_with(quarters) {
+        (old @squares).get(quarters)
+      } else {
+        (old @squares).get(other)
+      }
+  }
 
   parent = @squares.swap_remove(quarters) else panic("it's a current square")
   @squares[quarters + [:nw]] = parent
@@ -48,6 +58,19 @@ pub fn Tiling.split(edit self, quarters: List<Quarter>) {
 
 // If the square was split while it was being mapped, all of its parts have been mapped.
 pub fn Tiling.map(edit self, quarters: [Quarter], mapper: Volunteer) {
+  claim every other: List<Quarter> { @squares.has(other) == (old @squares).has(other) }
+  claim every current, now in @squares {
+    was = (old @squares)[current]
+    if current.starts_with(quarters) {
+      now.status == :mapped(mapper)
+        and now.imagery == was.imagery
+        and now.mappers.has(mapper)
+        and was.mappers.all(each => now.mappers.has(each))
+    } else {
+      now == was
+    }
+  }
+
   if edit @squares.get(quarters) is some(square) { return square.map(mapper) }
 
   for current, edit square in @squares {
@@ -57,6 +80,16 @@ pub fn Tiling.map(edit self, quarters: [Quarter], mapper: Volunteer) {
 
 // The imagery may cover several squares, or only a part of one.
 pub fn Tiling.add_imagery(edit self, quarters: [Quarter], taken: Moment) {
+  claim every current: List<Quarter> {
+    @squares.get(current) == (old @squares).get(current).map(was => {
+      if overlaps(current, quarters) {
+        was.with_imagery(taken, current.starts_with(quarters))
+      } else {
+        was
+      }
+    })
+  }
+
   for current, edit square in @squares {
     if overlaps(current, quarters) {
       square.add_imagery(taken, covers_all: current.starts_with(quarters))
@@ -65,5 +98,9 @@ pub fn Tiling.add_imagery(edit self, quarters: [Quarter], taken: Moment) {
 }
 
 pub fn Tiling.reopen(edit self, reviewer: Volunteer) {
+  claim every current: List<Quarter> {
+    @squares.get(current) == (old @squares).get(current).map(was => was.reopened(reviewer))
+  }
+
   for _, edit square in @squares { square.reopen(reviewer) }
 }
