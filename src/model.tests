@@ -1,0 +1,236 @@
+// Compares a Project with a slow model, which keeps every verdict and counts them again each time
+// that it's asked. The model knows squares only by their names, and calls none of the library.
+import random
+import ./fixtures { block, day, person, square_id }
+import ./project { Event, Project, Setup }
+import ./square { Status }
+import ./standing { Rules }
+
+const names: List<Text> = ["rex", "sue", "tom", "ann", "bob", "cat"]
+const appointed: List<Text> = ["rex", "sue", "tom"]
+const corners: List<Text> = ["nw", "ne", "sw", "se"]
+
+type Action = map | split | approve | reject | photograph | photograph_row
+data Step { action: Action, place: Text, who: Text, taken: u8 }
+
+data Plot {
+  name: Text,
+  state: Text = "unmapped",
+  author: Text = "",
+  approved_at: Int = 0,
+  imagery: u8 = 0,
+}
+
+data Verdict {
+  at: Int,
+  author: Text,
+  reviewer: Text,
+  is_approval: Bool,
+  undone_by: List<Text> = [],
+}
+
+data Model {
+  rules: Rules,
+  plots: List<Plot>,
+  mappings: List<Step> = [],
+  verdicts: List<Verdict> = [],
+  demoted_at: Map<Text, Int> = Map(),
+}
+
+fn is_inside(inner: Str, outer: Str) -> Bool { "{inner}.".starts_with("{outer}.") }
+
+fn Model.is_since_demotion(self, verdict: Verdict, who: Str) -> Bool {
+  verdict.at > (@demoted_at.get(who) else 0)
+}
+
+fn Model.may_review(self, who: Str) -> Bool {
+  if appointed.any(name => name == who) and not @demoted_at.has(who) { return true }
+  own = @verdicts.filter(each => each.author == who and @is_since_demotion(each, who))
+  bad = own.count(each => not each.is_approval)
+  good = own.count(each => {
+    each.is_approval and each.undone_by.is_empty() and @is_since_demotion(each, each.reviewer)
+  })
+
+  good >= @rules.approvals_to_promote
+    and (100 * bad).ceil_div(good + bad) <= @rules.max_rejected_percent
+}
+
+fn Model.keeps_being_overturned(self, who: Str) -> Bool {
+  given = @verdicts.filter(each => {
+    each.is_approval and each.reviewer == who and @is_since_demotion(each, who)
+  })
+
+  overturned = given.count(each => each.undone_by.any(name => name != who))
+  overturned >= @rules.overturns_to_demote
+    and (100 * overturned).ceil_div(given.size) > @rules.max_overturned_percent
+}
+
+// Returns whether the step was accepted.
+fn Model.follow(edit self, step: Step) -> Bool {
+  match step.action {
+    :map => {
+      if not @plots.any(plot => is_inside(plot.name, step.place)) { return false }
+      for edit plot in @plots {
+        if is_inside(plot.name, step.place) {
+          plot = Plot { ..plot, state: "mapped", author: step.who }
+        }
+      }
+
+      @mappings.push(step)
+      true
+    }
+    :split => {
+      parent = @plots.remove(@plots.find_where(plot => plot.name == step.place) else return false)
+      for corner in corners {
+        @plots.push(Plot { ..parent, name: "{parent.name}.{corner}" })
+      }
+
+      true
+    }
+    :approve | :reject => @judge(step)
+    :photograph => @photograph(step.place, step.taken)
+    :photograph_row => {
+      for cell in ["A", "B", "C"] { _ = @photograph("{cell}{step.place[1..2]}", step.taken) }
+      true
+    }
+  }
+}
+
+fn Model.photograph(edit self, place: Str, taken: u8) -> Bool {
+  for edit plot in @plots {
+    if taken <= plot.imagery { continue }
+    is_touched = is_inside(plot.name, place) or is_inside(place, plot.name)
+    if is_touched and plot.state != "unmapped" { plot.state = "outdated" }
+    if is_inside(plot.name, place) { plot.imagery = taken }
+  }
+
+  not place.starts_with("C")
+}
+
+fn Model.judge(edit self, step: Step) -> Bool {
+  index = @plots.find_where(plot => plot.name == step.place) else return false
+  was = @plots[index]
+  is_approval = step.action is :approve
+  if @mappings.any(each => each.who == step.who and is_inside(step.place, each.place)) {
+    return false
+  }
+
+  if not @may_review(step.who) { return false }
+  if was.state != "mapped" and (is_approval or was.state != "approved") { return false }
+
+  at = @verdicts.size + 1
+  @verdicts.push(Verdict { at, author: was.author, reviewer: step.who, is_approval })
+  @plots[index] = Plot {
+    ..was,
+    state: if is_approval { "approved" } else { "rejected" },
+    approved_at: at,
+  }
+
+  if was.state != "approved" { return true }
+
+  @verdicts[was.approved_at - 1].undone_by.push(step.who)
+  approver = @verdicts[was.approved_at - 1].reviewer
+  if @keeps_being_overturned(approver) {
+    @demoted_at[approver] = at
+    for edit plot in @plots {
+      if plot.state == "approved" and @verdicts[plot.approved_at - 1].reviewer == approver {
+        plot.state = "mapped"
+      }
+    }
+  }
+
+  true
+}
+
+fn Model.describe(self, plot: Plot) -> Text {
+  match plot.state {
+    "approved" => "approved {plot.author} {@verdicts[plot.approved_at - 1].reviewer}"
+    "mapped" | "rejected" => "{plot.state} {plot.author}"
+    else => plot.state
+  }
+}
+
+fn describe(status: Status) -> Text {
+  match status {
+    :unmapped => "unmapped"
+    :mapped(mapper) => "mapped {mapper}"
+    :approved(approval) => "approved {approval.mapper} {approval.reviewer}"
+    :rejected(mapper) => "rejected {mapper}"
+    :outdated => "outdated"
+  }
+}
+
+fn to_event(step: Step) -> Event {
+  id = square_id(step.place)
+  match step.action {
+    :map => :mapped(id, person(step.who))
+    :split => :split(id)
+    :approve => :approved(id, person(step.who))
+    :reject => :rejected(id, person(step.who))
+    :photograph => :imagery(:square(id), day(step.taken))
+    :photograph_row => :imagery(:block(block("A{id.cell.row}:C{id.cell.row}")), day(step.taken))
+  }
+}
+
+// Most steps name a current square. The others name its parent, a part of it, or ground outside.
+fn random_step(edit rng: random.Rng, model: Model, number: Int) -> Step {
+  name = model.plots[rng.below(model.plots.size)].name
+  place: Text = match rng.below(20) {
+    0 => name.cut_last('.').0
+    1 => "{name}.{corners[rng.below(4)]}"
+    2 => "C1"
+    else => name
+  }
+
+  action: Action = match rng.below(100) {
+    0..=24 => :map
+    25..=27 => :split
+    28..=76 => :approve
+    77..=95 => :reject
+    96..=98 => :photograph
+    else => :photograph_row
+  }
+
+  Step { action, place, who: names[rng.below(names.size)], taken: u8(number / 50 + rng.below(3)) }
+}
+
+// Runs one log through both, under rules of its own, and returns the model at its end.
+fn compare(seed: u64) -> Model {
+  var rng = random.new(seed)
+  rules = Rules {
+    approvals_to_promote: 1 + rng.below(3),
+    max_rejected_percent: [100, 50, 25, 0][rng.below(4)],
+    overturns_to_demote: 1 + rng.below(3),
+    max_overturned_percent: [0, 20, 50, 100][rng.below(4)],
+  }
+
+  cells = ["A1", "B1", "A2", "B2", "A3", "B3"]
+  var model = Model { rules, plots: cells.map(name => Plot { name }) }
+  var real = Project.new(Setup {
+    area: [block("A1:B3")],
+    imagery_taken: day(0),
+    first_reviewers: appointed.map(name => person(name)),
+    rules,
+  })
+
+  for number in 0..300 {
+    step = random_step(edit rng, model, number)
+    expect (real.replay([to_event(step)]) == [none]) == model.follow(step)
+    expect real.squares().map(((id, square)) => "{id} {describe(square.status)}").sorted()
+      == model.plots.map(plot => "{plot.name} {model.describe(plot)}").sorted()
+    for name in names {
+      expect real.roster.is_qualified(person(name)) == model.may_review(name)
+    }
+  }
+
+  model
+}
+
+test "a project agrees with the model after every step of a long log" {
+  set_time_limit(120s)
+  models = List.filled_by(100, seed => compare(u64(seed)))
+
+  // The logs have to reach the rules that matter, or agreeing would show little.
+  expect models.count(model => not model.demoted_at.is_empty()) >= 20
+  expect models.count(model => model.verdicts.any(each => not appointed.has(each.reviewer))) >= 20
+}
