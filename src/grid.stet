@@ -45,6 +45,11 @@ pub fn Block.cells(self) -> List<Cell> {
   cells
 }
 
+// Counts the steps between two cells, where a diagonal step is one.
+pub fn Cell.distance(self, other: Cell) -> Int {
+  max((@column - other.column).abs(), (@row - other.row).abs())
+}
+
 // Reads a name such as B3, in either case.
 pub fn Cell.read(name: Str) -> Cell? {
   digits_at = try name.bytes.find_where(byte => not byte.is_letter())

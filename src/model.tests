@@ -5,6 +5,7 @@ import ./fixtures { block, day, person, square_id }
 import ./project { Event, Project, Setup }
 import ./square { Status }
 import ./standing { Rules }
+import ./suggestions
 
 const names: List<Text> = ["rex", "sue", "tom", "ann", "bob", "cat"]
 const appointed: List<Text> = ["rex", "sue", "tom"]
@@ -192,6 +193,26 @@ fn random_step(edit rng: random.Rng, model: Model, number: Int) -> Step {
   }
 
   Step { action, place, who: names[rng.below(names.size)], taken: u8(number / 50 + rng.below(3)) }
+}
+
+// Each person is offered three different squares, or all that they could work on, and the model
+// accepts each one.
+fn check_suggestions(real: Project, model: Model) {
+  for plan in suggestions.suggest(real, names.map(name => person(name)), 3) {
+    who = plan.volunteer.name
+    open = model.plots.filter(plot => {
+      var trial = copy model
+      plot.state is "unmapped" | "rejected" | "outdated"
+        or trial.follow(Step { action: :approve, place: plot.name, who, taken: 0 })
+    })
+
+    expect Set.of(plan.tasks.map(task => task.square)).size == min(3, open.size)
+    for task in plan.tasks {
+      expect open.any(
+        plot => plot.name == "{task.square}" and (plot.state == "mapped") == (task.job is :review)
+      )
+    }
+  }
 }
 
 // Runs one log through both, under rules of its own, and returns the model at its end.

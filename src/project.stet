@@ -34,6 +34,7 @@ pub table Refusal  | message: Str {
 pub type Project {
   pub readonly cells: Map<Cell, Tiling>,
   pub readonly roster: Roster,
+  pub readonly last_worked: Map<Volunteer, Cell> = Map(),
   approvals_given: Size = 0,
 }
   // The area never changes, and Tiling's claims say that each of its cells is covered exactly once.
@@ -167,13 +168,7 @@ pub fn Project.apply(edit self, event: Event) {
     }
   }
 
-  // A demotion leaves the reviewer with no standing and no approvals.
-  claim every reviewer: Volunteer {
-    if @roster.demotions(reviewer) != before.roster.demotions(reviewer) {
-      not @roster.is_qualified(reviewer)
-        and every id: SquareId { not @is_approved_by(id, reviewer) }
-    }
-  }
+  claim carries_out_demotions(before, self)
 
   if @refusal(event) is some(refusal) { fail refusal }
 
@@ -181,6 +176,7 @@ pub fn Project.apply(edit self, event: Event) {
     :mapped(id, mapper) => {
       @cells[id.cell].map(id.quarters, mapper)
       @roster.enroll(mapper)
+      @last_worked[mapper] = id.cell
     }
     :split(id) => @cells[id.cell].split(id.quarters)
     :approved(id, reviewer) => @approve(id, reviewer)
@@ -220,14 +216,29 @@ fn Project.approve(edit self, id: SquareId, reviewer: Volunteer) {
   approval = Approval { number: @approvals_given, reviewer, mapper }
   @cells[id.cell].change(id.quarters, square => square.approve(approval))
   @roster.add_approval(approval)
+  @last_worked[reviewer] = id.cell
 }
 
 fn Project.reject(edit self, id: SquareId, reviewer: Volunteer) {
+  // A rejection only ever takes trust away.
+  claim every other: SquareId {
+    if @square(other) is some(now) {
+      (old self).square(other) is some(was)
+        and now.mappers == was.mappers
+        and now.imagery == was.imagery
+        and (now.status == was.status
+          or (is_traced(was) and now.status is :mapped(_) | :rejected(_)))
+    }
+  }
+
+  claim carries_out_demotions(old self, self)
+
   before = @square(id) else panic("a square that's under review is current")
   mapper = before.author() else panic("a square that's under review has an author")
   status = before.status
   @cells[id.cell].change(id.quarters, square => square.reject())
   @roster.add_rejection(mapper)
+  @last_worked[reviewer] = id.cell
 
   if status is :approved(approval) and @roster.overturn(approval, reviewer) {
     @reopen(approval.reviewer)
@@ -346,4 +357,14 @@ spec fn Project.square_or_parent(self, id: SquareId) -> Square? {
   if @square(id) is some(square) { return square }
   if id.quarters.size == 0 { return none }
   @square(SquareId { cell: id.cell, quarters: id.quarters[..id.quarters.size - 1] })
+}
+
+// A demotion leaves the reviewer with no standing and no approvals.
+spec fn carries_out_demotions(before: Project, after: Project) -> Bool {
+  every reviewer: Volunteer {
+    if after.roster.demotions(reviewer) != before.roster.demotions(reviewer) {
+      not after.roster.is_qualified(reviewer)
+        and every id: SquareId { not after.is_approved_by(id, reviewer) }
+    }
+  }
 }
