@@ -97,19 +97,23 @@ pub SquareId is Shown {
   }
 }
 
-// Reads one cell, or any two opposite corners, as in A1:C4.
-pub fn Block.read(name: Str) -> Block? {
-  (before, after) = name.cut(':')
-  one = try Cell.read(before)
-  other = try Cell.read(after else before)
-  Block {
-    first: Cell { column: min(one.column, other.column), row: min(one.row, other.row) },
-    last: Cell { column: max(one.column, other.column), row: max(one.row, other.row) },
-  }
-}
-
 pub Block is Shown {
   fn text(self) -> Text { "{@first}:{@last}" }
+}
+
+pub Block is FromText {
+  misfit = "must be a cell or a block, such as B3 or A1:C4"
+
+  // Reads one cell, or any two opposite corners, as in A1:C4.
+  fn read(name: Str) -> Block? {
+    (before, after) = name.cut(':')
+    one = try Cell.read(before)
+    other = try Cell.read(after else before)
+    Block {
+      first: Cell { column: min(one.column, other.column), row: min(one.row, other.row) },
+      last: Cell { column: max(one.column, other.column), row: max(one.row, other.row) },
+    }
+  }
 }
 
 // Reads the name of a square or of a block.

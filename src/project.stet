@@ -1,4 +1,5 @@
 // The library's entry: a project, which folds a log of events into squares and standing.
+import json { Json }
 import ./grid { Block, Cell, Region, SquareId }
 import ./square { Approval, Square }
 import ./standing { Roster, Rules }
@@ -13,6 +14,8 @@ pub data Setup {
   first_reviewers: List<Volunteer>,
   rules: Rules,
 } where not area.is_empty(), "the area can't be empty"
+
+pub Setup is Json
 
 pub type Event =
   | mapped(SquareId, Volunteer)

@@ -1,4 +1,5 @@
 // How volunteers earn and lose the standing to review.
+import json { Json }
 import ./square { Approval }
 import ./volunteer { Volunteer }
 
@@ -19,6 +20,8 @@ pub data Rules {
   // if that's more than this share of the approvals that they gave.
   max_overturned_percent: Percent = 0,
 }
+
+pub Rules is Json
 
 // What a volunteer has done since they were last demoted.
 pub data Record {

@@ -4,15 +4,19 @@ import unicode
 // A name has one spelling here, or "Ann" could approve what "ann" had mapped.
 pub type Volunteer { pub readonly name: Text }
 
-// Reads a name, whatever its case and spacing. Returns none if it's blank or can't be printed.
-pub fn Volunteer.read(typed: Str) -> Volunteer? {
-  name = unicode.name_key(typed.words().list().join(" "))
-  if name.is_empty() or name.chars.any(char => char.is_unsafe_to_print()) { return none }
-  Volunteer { name }
-}
-
 pub Volunteer is Shown {
   fn text(self) -> Text { @name }
+}
+
+pub Volunteer is FromText {
+  misfit = "must be a name"
+
+  // Reads a name, whatever its case and spacing. Returns none if it's blank or can't be printed.
+  fn read(typed: Str) -> Volunteer? {
+    name = unicode.name_key(typed.words().list().join(" "))
+    if name.is_empty() or name.chars.any(char => char.is_unsafe_to_print()) { return none }
+    Volunteer { name }
+  }
 }
 
 test "every spelling of a name is the same volunteer" {

@@ -1,0 +1,50 @@
+// Reads the coordinator's two files: the setup, which is JSON, and the lines of the log.
+import json
+import time
+import ./grid { Region, SquareId }
+import ./project { Event, Setup }
+import ./volunteer { Volunteer }
+
+pub table Mistake | message: Str {
+  not_utf8        | "the line isn't UTF-8"
+  unknown_event   | "expected mapped, split, approved, rejected or imagery"
+  bad_work        | "expected a square and who worked on it, as in: mapped B3 by ann"
+  bad_split       | "expected one square, as in: split B3"
+  bad_imagery     | "expected a square or a block and a time, as in: imagery A1:C4 taken 2027-01-05T09:00:00Z"
+  bad_place       | "expected a place such as B3 or B3.nw.se"
+  bad_name        | "the name is blank or has a control character"
+  bad_time        | "expected a time such as 2027-01-05T09:00:00Z"
+}
+
+// An unknown field is refused, since a misspelled rule would silently take its default.
+pub fn read_setup(source: [u8]) -> Setup { json.decode_strict<Setup>(source) }
+
+// Returns none for a line that's blank or only a comment, and fails with a Mistake. A word that
+// begins with # starts a comment, so that a remark after a name doesn't make a new volunteer.
+pub fn read_event(line: [u8]) -> Event? {
+  text = line.utf8() else fail Mistake.not_utf8
+  var words = text.words().list()
+  if words.find_where(word => word.starts_with("#")) is some(at) { words.truncate(at) }
+
+  match words[..] {
+    [] => none
+    ["mapped", place, "by", _, ..] => :mapped(read_square(place), read_name(words[3..]))
+    ["approved", place, "by", _, ..] => :approved(read_square(place), read_name(words[3..]))
+    ["rejected", place, "by", _, ..] => :rejected(read_square(place), read_name(words[3..]))
+    ["split", place] => :split(read_square(place))
+    ["imagery", place, "taken", when] => :imagery(
+      Region.read(place) else fail Mistake.bad_place,
+      time.parse(when) else fail Mistake.bad_time,
+    )
+    ["mapped" | "approved" | "rejected", ..] => fail Mistake.bad_work
+    ["split", ..] => fail Mistake.bad_split
+    ["imagery", ..] => fail Mistake.bad_imagery
+    else => fail Mistake.unknown_event
+  }
+}
+
+fn read_square(name: Str) -> SquareId { SquareId.read(name) else fail Mistake.bad_place }
+
+fn read_name(words: [Str]) -> Volunteer {
+  Volunteer.read(words.join(" ")) else fail Mistake.bad_name
+}

@@ -1,0 +1,67 @@
+import ./fixtures { block, day, person, square_id }
+import ./standing { Rules }
+
+expect read_event("mapped b3.NW by Ann  Lee") == :mapped(square_id("B3.nw"), person("ann lee"))
+expect read_event("approved B3 by rex # looks good") == :approved(square_id("B3"), person("rex"))
+expect read_event("\trejected B3 by rex#2") == :rejected(square_id("B3"), person("rex#2"))
+expect read_event("split B3") == :split(square_id("B3"))
+
+expect read_event("imagery A1:C4 taken 1970-01-03T02:00:00+02:00")
+  == :imagery(:block(block("A1:C4")), day(2))
+
+expect read_event("imagery A1.se taken 1970-01-03T00:00:00Z")
+  == :imagery(:square(square_id("A1.se")), day(2))
+
+expect read_event(each("", "  ", "# mapped B3 by ann")) is none
+
+test "each mistake in a line is named" {
+  expect read_event([0xff]) fails :not_utf8
+  expect read_event("traced B3 by ann") fails :unknown_event
+  expect read_event(
+    each("mapped B3 ann", "approved B3 by", "rejected B3 by # who?")
+  ) fails :bad_work
+  expect read_event(each("split", "split B3 B4")) fails :bad_split
+  expect read_event("imagery B3") fails :bad_imagery
+  expect read_event(
+    each("mapped A1:B2 by ann", "imagery 3B taken 2027-01-05T09:00:00Z")
+  ) fails :bad_place
+  expect read_event("mapped B3 by \u{7}") fails :bad_name
+  expect read_event("imagery B3 taken 2027-02-30T09:00:00Z") fails :bad_time
+}
+
+const setup = `
+  {
+    "area": ["A1:B2", "C1"],
+    "imagery_taken": "1970-01-02T00:00:00Z",
+    "first_reviewers": ["Rex"],
+    "rules": {"approvals_to_promote": 3, "overturns_to_demote": 2, "max_rejected_percent": 25}
+  }
+  `
+
+expect read_setup(setup) == Setup {
+  area: [block("A1:B2"), block("C1")],
+  imagery_taken: day(1),
+  first_reviewers: [person("rex")],
+  rules: Rules { approvals_to_promote: 3, overturns_to_demote: 2, max_rejected_percent: 25 },
+}
+
+test "a setup that makes no sense is refused" {
+  (good, bad) = each(
+    (`"A1:B2", "C1"`, ""),
+    ("C1", "C0"),
+    ("Rex", " "),
+    (`promote": 3`, `promote": 0`),
+    (`demote": 2`, `demote": 0`),
+    ("25", "101"),
+    ("max_rejected", "max_rejekted"),
+  )
+  expect read_setup(setup.replace(good, bad)) fails json.Error { .. }
+}
+
+test "damaged input is read or refused, and never panics" (position: u16, byte: u8) {
+  line = each("mapped AB12.nw.se by zoë", "imagery A1:C4 taken 2027-01-05T09:00:00Z", setup)
+  var damaged = copy line.bytes
+  damaged[Int(position) % damaged.size] = byte
+  _ = read_event(damaged) catch _ {}
+  _ = read_setup(damaged) catch _ {}
+}
