@@ -1,0 +1,47 @@
+// The tables that the command prints.
+import unicode
+import ./coverage { Stage }
+import ./project { Project }
+import ./suggestions { Plan }
+
+// The coverage, and then each volunteer's standing and next squares.
+pub fn overview(project: Project, count: Size) -> Text {
+  coverage_table(project) + "\n" + volunteer_table(project, count)
+}
+
+fn coverage_table(project: Project) -> Text {
+  var rows: List<List<Text>> = [["status", "area", "squares"]]
+  for stage in Stage.all {
+    share = coverage.share(project, stage)
+    rows.push([stage.title, share.percent(), "{share.squares}"])
+  }
+
+  unicode.format_table(rows, [:left, :right, :right])
+}
+
+fn volunteer_table(project: Project, count: Size) -> Text {
+  roster = project.roster
+  volunteers = roster.records.keys().sorted_by(volunteer => volunteer.name[..])
+  var rows: List<List<Text>> = [
+    ["volunteer", "standing", "approved", "rejected", "overturned", "demoted", "next"],
+  ]
+  for plan in suggestions.suggest(project, volunteers, count) {
+    record = roster.records[plan.volunteer]
+    rows.push([
+      plan.volunteer.name,
+      if roster.is_qualified(plan.volunteer) { "reviewer" } else { "mapper" },
+      "{record.credits.size}",
+      "{record.rejections}",
+      "{record.overturned.size} of {record.approvals_given}",
+      "{record.demotions}",
+      describe_tasks(plan),
+    ])
+  }
+
+  unicode.format_table(rows, [:left, :left, :right, :right, :right, :right])
+}
+
+fn describe_tasks(plan: Plan) -> Text {
+  if plan.tasks.is_empty() { return "nothing to do" }
+  plan.tasks.map(task => "{task.job.name} {task.square}").join(", ")
+}
