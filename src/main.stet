@@ -6,6 +6,7 @@ import system
 import ./formats
 import ./project { Event, Project }
 import ./reports
+import ./volunteer { Volunteer }
 
 // Reports on a disaster mapping project. SETUP is a JSON file, and LOG has an event on each line. A
 // LOG of - is standard input.
@@ -13,6 +14,11 @@ data Options { command: Command }
 
 type Command =
   | report(setup: cli.File, log: cli.FileOrDash, Offers)  // print the coverage and the volunteers
+  | squares(setup: cli.File, log: cli.FileOrDash)         // list the current squares
+  // deal squares to these people
+  | next(setup: cli.File, log: cli.FileOrDash, names: Names, Offers)
+
+type Names = List<Volunteer> where not it.is_empty()
 
 data Offers {
   count: Size = 3,  // suggest N squares for each volunteer
@@ -57,6 +63,8 @@ fn load(setup_file: cli.File, log_file: cli.FileOrDash) -> Project {
 fn run(command: Command) -> Text {
   match command {
     :report(setup, log, offers) => reports.overview(load(setup, log), offers.count)
+    :squares(setup, log) => reports.square_table(load(setup, log))
+    :next(setup, log, names, offers) => reports.next_table(load(setup, log), names, offers.count)
   }
 }
 

@@ -36,6 +36,46 @@ test "the example's report" with scenarios {
   })
 }
 
+test "the example's squares" with scenarios {
+  stdout = """
+    square  status           imagery                   approved by  mapped by
+    A1      outdated         2027-01-06T09:00:00.000Z  -            ann
+    B1      trusted          2027-01-03T10:00:00.000Z  sue          ann
+    C1      rejected         2027-01-03T10:00:00.000Z  -            bo
+    D1      rejected         2027-01-03T10:00:00.000Z  -            chen
+    A2      unmapped         2027-01-06T09:00:00.000Z  -            -
+    B2.nw   trusted          2027-01-03T10:00:00.000Z  sue          ann, bo
+    B2.ne   awaiting review  2027-01-03T10:00:00.000Z  -            ann
+    B2.sw   awaiting review  2027-01-03T10:00:00.000Z  -            ann
+    B2.se   awaiting review  2027-01-03T10:00:00.000Z  -            ann
+    C2      awaiting review  2027-01-03T10:00:00.000Z  -            chen
+    D2      unmapped         2027-01-03T10:00:00.000Z  -            -
+    A3      unmapped         2027-01-06T09:00:00.000Z  -            -
+    B3      unmapped         2027-01-03T10:00:00.000Z  -            -
+
+    """
+  with_tool(() => {
+    expect run_command("squares setup log") == CommandResult { stdout, stderr: refusals }
+  })
+}
+
+test "next deals to each person once, including a newcomer" with scenarios {
+  stdout = "sue  review B2.ne, review B2.sw\ndee  map A2, map D2\n"
+  with_tool(() => {
+    expect run_command("next setup log Sue Dee sue -n 2")
+      == CommandResult { stdout, stderr: refusals }
+    expect run_command("next setup log").exit_code == 2
+  })
+}
+
+test "a finished project has nothing to offer" with scenarios {
+  with_tool(() => {
+    write_file("setup", setup.replace(`"A1:D2", "A3:B3"`, `"A1"`))
+    expect run_command("next setup - ann", input: "mapped A1 by ann\napproved A1 by sue")
+      == CommandResult { stdout: "ann  nothing to do\n" }
+  })
+}
+
 test "a mistake in the setup is explained" with scenarios {
   with_tool(() => {
     write_file("setup", setup.replace(`"A1:D2", "A3:B3"`, ""))

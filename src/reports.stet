@@ -3,6 +3,7 @@ import unicode
 import ./coverage { Stage }
 import ./project { Project }
 import ./suggestions { Plan }
+import ./volunteer { Volunteer }
 
 // The coverage, and then each volunteer's standing and next squares.
 pub fn overview(project: Project, count: Size) -> Text {
@@ -39,6 +40,31 @@ fn volunteer_table(project: Project, count: Size) -> Text {
   }
 
   unicode.format_table(rows, [:left, :left, :right, :right, :right, :right])
+}
+
+pub fn square_table(project: Project) -> Text {
+  var rows: List<List<Text>> = [["square", "status", "imagery", "approved by", "mapped by"]]
+  for (id, square) in project.squares() {
+    rows.push([
+      "{id}",
+      coverage.stage_of(square.status).title,
+      "{square.imagery}",
+      if square.status is :approved(approval) { approval.reviewer.name } else { "-" },
+      if square.mappers.is_empty() {
+        "-"
+      } else {
+        square.mappers.map(mapper => mapper.name).join(", ")
+      },
+    ])
+  }
+
+  unicode.format_table(rows, [])
+}
+
+// Deals the work among just these people, who needn't be in the log yet.
+pub fn next_table(project: Project, volunteers: [Volunteer], count: Size) -> Text {
+  plans = suggestions.suggest(project, Set.of(volunteers).keys(), count)
+  unicode.format_table(plans.map(plan => [plan.volunteer.name, describe_tasks(plan)]), [])
 }
 
 fn describe_tasks(plan: Plan) -> Text {
