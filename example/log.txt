@@ -23,4 +23,4 @@ rejected D1 by Ann
 approved B2.ne by Rex
 
 # After an aftershock, there are new pictures of the west.
-imagery A1:A3 taken 2027-01-06T09:00:00Z
+imagery A1:A3 taken 2023-02-21T09:00:00Z

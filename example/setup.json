@@ -1,6 +1,6 @@
 {
   "area": ["A1:D2", "A3:B3"],
-  "imagery_taken": "2027-01-03T10:00:00Z",
+  "imagery_taken": "2023-02-07T10:00:00Z",
   "first_reviewers": ["Rex", "Sue"],
   "rules": {
     "approvals_to_promote": 2,

@@ -10,10 +10,10 @@ pub table Mistake | message: Str {
   unknown_event   | "expected mapped, split, approved, rejected or imagery"
   bad_work        | "expected a square and who worked on it, as in: mapped B3 by ann"
   bad_split       | "expected one square, as in: split B3"
-  bad_imagery     | "expected a square or a block and a time, as in: imagery A1:C4 taken 2027-01-05T09:00:00Z"
+  bad_imagery     | "expected a square or a block and a time, as in: imagery A1:C4 taken 2023-02-21T09:00:00Z"
   bad_place       | "expected a place such as B3 or B3.nw.se"
   bad_name        | "the name is blank or has a control character"
-  bad_time        | "expected a time such as 2027-01-05T09:00:00Z"
+  bad_time        | "expected a time such as 2023-02-21T09:00:00Z"
 }
 
 // An unknown field is refused, since a misspelled rule would silently take its default.

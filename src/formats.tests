@@ -23,7 +23,7 @@ test "each mistake in a line is named" {
   expect read_event(each("split", "split B3 B4")) fails :bad_split
   expect read_event("imagery B3") fails :bad_imagery
   expect read_event(
-    each("mapped A1:B2 by ann", "imagery 3B taken 2027-01-05T09:00:00Z")
+    each("mapped A1:B2 by ann", "imagery 3B taken 2023-02-21T09:00:00Z")
   ) fails :bad_place
   expect read_event("mapped B3 by \u{7}") fails :bad_name
   expect read_event("imagery B3 taken 2027-02-30T09:00:00Z") fails :bad_time
@@ -59,7 +59,7 @@ test "a setup that makes no sense is refused" {
 }
 
 test "damaged input is read or refused, and never panics" (position: u16, byte: u8) {
-  line = each("mapped AB12.nw.se by zoë", "imagery A1:C4 taken 2027-01-05T09:00:00Z", setup)
+  line = each("mapped AB12.nw.se by zoë", "imagery A1:C4 taken 2023-02-21T09:00:00Z", setup)
   var damaged = copy line.bytes
   damaged[Int(position) % damaged.size] = byte
   _ = read_event(damaged) catch _ {}

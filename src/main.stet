@@ -37,6 +37,12 @@ fn load(setup_file: cli.File, log_file: cli.FileOrDash) -> Project {
     fail BadInput { message: "{setup_file}: {why}" }
   }
 
+  // A mistyped year would make all the real imagery after it look old, and keep stale approvals.
+  now = Clock.now()
+  if setup.imagery_taken > now {
+    fail BadInput { message: "{setup_file}: imagery_taken is in the future" }
+  }
+
   var events = List<Event>(), line_numbers = List<Int>(), line_number = 0
   io.reader_or_stdin(log_file.path()).each_line(line => {
     line_number += 1
@@ -45,6 +51,10 @@ fn load(setup_file: cli.File, log_file: cli.FileOrDash) -> Project {
     }
 
     if found is some(event) {
+      if event is :imagery(_, taken) and taken > now {
+        fail BadInput { message: "line {line_number}: that time is in the future" }
+      }
+
       events.push(event)
       line_numbers.push(line_number)
     }

@@ -39,19 +39,19 @@ test "the example's report" with scenarios {
 test "the example's squares" with scenarios {
   stdout = """
     square  status           imagery                   approved by  mapped by
-    A1      outdated         2027-01-06T09:00:00.000Z  -            ann
-    B1      trusted          2027-01-03T10:00:00.000Z  sue          ann
-    C1      rejected         2027-01-03T10:00:00.000Z  -            bo
-    D1      rejected         2027-01-03T10:00:00.000Z  -            chen
-    A2      unmapped         2027-01-06T09:00:00.000Z  -            -
-    B2.nw   trusted          2027-01-03T10:00:00.000Z  sue          ann, bo
-    B2.ne   awaiting review  2027-01-03T10:00:00.000Z  -            ann
-    B2.sw   awaiting review  2027-01-03T10:00:00.000Z  -            ann
-    B2.se   awaiting review  2027-01-03T10:00:00.000Z  -            ann
-    C2      awaiting review  2027-01-03T10:00:00.000Z  -            chen
-    D2      unmapped         2027-01-03T10:00:00.000Z  -            -
-    A3      unmapped         2027-01-06T09:00:00.000Z  -            -
-    B3      unmapped         2027-01-03T10:00:00.000Z  -            -
+    A1      outdated         2023-02-21T09:00:00.000Z  -            ann
+    B1      trusted          2023-02-07T10:00:00.000Z  sue          ann
+    C1      rejected         2023-02-07T10:00:00.000Z  -            bo
+    D1      rejected         2023-02-07T10:00:00.000Z  -            chen
+    A2      unmapped         2023-02-21T09:00:00.000Z  -            -
+    B2.nw   trusted          2023-02-07T10:00:00.000Z  sue          ann, bo
+    B2.ne   awaiting review  2023-02-07T10:00:00.000Z  -            ann
+    B2.sw   awaiting review  2023-02-07T10:00:00.000Z  -            ann
+    B2.se   awaiting review  2023-02-07T10:00:00.000Z  -            ann
+    C2      awaiting review  2023-02-07T10:00:00.000Z  -            chen
+    D2      unmapped         2023-02-07T10:00:00.000Z  -            -
+    A3      unmapped         2023-02-21T09:00:00.000Z  -            -
+    B3      unmapped         2023-02-07T10:00:00.000Z  -            -
 
     """
   with_tool(() => {
@@ -89,8 +89,24 @@ test "a line that can't be read stops the report" with scenarios {
     expect run_command("report setup -", input: "split A1\r\n\r\nimagery A1 taken today\r\n")
       == CommandResult {
         exit_code: 1,
-        stderr: "square-review: line 3: expected a time such as 2027-01-05T09:00:00Z\n",
+        stderr: "square-review: line 3: expected a time such as 2023-02-21T09:00:00Z\n",
       }
+  })
+}
+
+test "imagery from the future stops the report" with scenarios {
+  with_tool(() => {
+    expect run_command("report setup -", input: "imagery A1 taken 2203-02-21T09:00:00Z")
+      == CommandResult {
+        exit_code: 1,
+        stderr: "square-review: line 1: that time is in the future\n",
+      }
+
+    write_file("setup", setup.replace("2023", "2203"))
+    expect run_command("report setup log") == CommandResult {
+      exit_code: 1,
+      stderr: "square-review: setup: imagery_taken is in the future\n",
+    }
   })
 }
 

@@ -3,7 +3,7 @@
 set -e
 
 cat > setup.json <<'END'
-{"area": ["A1:T2000"], "imagery_taken": "2027-01-03T10:00:00Z", "first_reviewers": ["rex", "sue"],
+{"area": ["A1:T2000"], "imagery_taken": "2023-02-07T10:00:00Z", "first_reviewers": ["rex", "sue"],
  "rules": {"approvals_to_promote": 5, "overturns_to_demote": 20}}
 END
 
@@ -23,7 +23,7 @@ BEGIN {
   }
   for (column = 1; column <= 20; column++) print "rejected " cell(column, 2000) " by sue"
   for (row = 1; row <= 500; row++) for (column = 1; column <= 20; column++)
-    print "imagery " cell(column, row) " taken 2027-01-06T09:00:00Z"
+    print "imagery " cell(column, row) " taken 2023-02-21T09:00:00Z"
 }' > log
 
 "$PROGRAM" report setup.json log > out 2> err

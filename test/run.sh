@@ -19,7 +19,7 @@ expect_text() {
 }
 
 cat > setup.json <<'END'
-{"area": ["A1:B1"], "imagery_taken": "2027-01-03T10:00:00Z", "first_reviewers": ["rex"],
+{"area": ["A1:B1"], "imagery_taken": "2023-02-07T10:00:00Z", "first_reviewers": ["rex"],
  "rules": {"approvals_to_promote": 2, "overturns_to_demote": 2}}
 END
 printf 'mapped A1 by ann\napproved A1 by Ann\napproved A1 by rex\n' > log
