@@ -51,7 +51,9 @@ pub fn Project.new(setup: Setup) -> Project {
   }
 
   claim every id: SquareId {
-    result.square(id) is none or result.square(id)?.status == :unmapped
+    if result.square(id) is some(square) {
+      square.status is :unmapped and square.imagery == setup.imagery_taken
+    }
   }
 
   var cells = Map<Cell, Tiling>()
@@ -118,7 +120,8 @@ pub fn Project.apply(edit self, event: Event) {
   claim fails == (before.refusal(event) is not none)
   claim if fails { identical(self, before) }
 
-  // Mapping bars a volunteer from that ground for good.
+  // A current square can always be mapped, which bars its mapper from that ground for good.
+  claim if event is :mapped(id, _) and before.square(id) is not none { succeeds }
   claim if succeeds and event is :mapped(id, mapper) { @is_barred(mapper, id) }
   claim every volunteer: Volunteer {
     every id: SquareId {
