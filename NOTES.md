@@ -21,3 +21,40 @@ SPEC.md is a short brief, so these were decided here. The owner may want another
 5. When a reviewer is demoted, none of their approvals is left standing.
 6. A line of the log that's refused changes nothing.
 7. Nobody is sent to a square for work that would be refused.
+
+## Other rules
+**Squares**
+- A square can be split in any state, to any depth. Its quarters inherit its status, approval and
+  mappers, so a split never changes coverage.
+- Mapping is accepted in any state. It sends even an approved square for review again, and the
+  latest mapper gets the verdict.
+- Mapping a square that has been split maps all of its parts. Reviewing or splitting it is refused.
+- Work on a quarter that no split has made yet is refused, so it bars nobody.
+- A mapper can't reject their own square either. Newer imagery doesn't lift either bar.
+- A rejected or outdated square has to be mapped again before it's reviewed. A reopened one doesn't.
+
+**Imagery**
+- Imagery is newer if it was taken later than the newest that has covered the whole square. Older or
+  equal imagery changes nothing, and so does the part of a block that's outside the area.
+- Imagery of part of a square outdates all of it, and does so again if the line is repeated.
+- Outdated work costs its mapper and its reviewer nothing.
+- The command stops at imagery that's dated in the future. The library has no clock, so another
+  caller has to check that.
+
+**Standing**
+- Names are the same whatever their case or spacing, and are printed in lower case. The log is
+  trusted to say who did what, so one person with two names is two volunteers.
+- The first reviewers keep their standing until they're demoted. Others lose it whenever their
+  mapping falls short of the promotion rules, which reopens nothing.
+- Each verdict counts once for the mapper, whatever the square's size. Rejecting an approved square
+  also takes back the credit for its approval.
+- An approval is overturned at most once, however many of its quarters are rejected. Rejecting one's
+  own approval isn't an overturn.
+- A demotion clears the reviewer's counts, and they can earn their standing again by mapping.
+
+**Suggestions**
+- A volunteer's own rejected squares come first, and then squares that the fewest others were dealt.
+- Reviewers are then offered reviews, fixes, updates and empty squares, in that order. Others are
+  offered empty squares, updates and fixes. Ties go to the square nearest their last one.
+- `report` deals to everyone in order of name, and `next` to just those named, so the two can
+  differ. Neither reserves a square.
