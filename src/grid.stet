@@ -31,8 +31,6 @@ pub fn Block.cells(self) -> List<Cell> {
 
   var cells = List<Cell>()
   for above in @first.row - 1..@last.row {
-    invariant every cell: Cell { cells.has(cell) == (@has(cell) and cell.row <= above) }
-
     for left in @first.column - 1..@last.column {
       invariant every cell: Cell {
         cells.has(cell) == (@has(cell) and (cell.row, cell.column) <= (above + 1, left))

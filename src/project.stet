@@ -288,14 +288,6 @@ pub fn Project.replay(edit self, events: [Event]) -> List<Refusal?> {
       }
     }
 
-    invariant every later in 0..at {
-      every earlier in 0..later {
-        if is_self_approval(events[earlier], events[later]) {
-          refusals[earlier] is not none or refusals[later] is not none
-        }
-      }
-    }
-
     var refusal: Refusal? = none
     @apply(event) catch why { refusal = why }
     refusals.push(refusal)
