@@ -60,8 +60,10 @@ import ./formats
 import ./project { Project }
 import ./suggestions
 
+const setup: [u8] = embed "../example/setup.json"
+
 fn main() {
-  var state = Project.new(formats.read_setup(embed "../example/setup.json"))
+  var state = Project.new(formats.read_setup(setup))
   for line in ["mapped A1 by Ann", "approved A1 by Ann", "approved A1 by Sue"] {
     event = formats.read_event(line) else continue
     state.apply(event) catch refusal { Console.print(refusal.message) }
@@ -76,8 +78,8 @@ fn main() {
 
 ## What's proved
 These hold for every setup and every sequence of events.
-- Nobody's approval is accepted on ground that an accepted line says they mapped, including a parent
-  at any depth. A square that's waiting for review can be approved by any other qualified reviewer.
+- Once someone's mapping is accepted, they can never approve that square or any part of it. A square
+  that's waiting for review can be approved by any qualified reviewer who isn't listed as its mapper.
 - The current squares cover the area with no gap or overlap, and the area never changes.
 - A square is approved only by someone who is qualified at that moment, or by inheriting its
   parent's approval in a split. Working out who is qualified is only tested.
