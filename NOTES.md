@@ -11,6 +11,9 @@ SPEC.md is a short brief, so these were decided here. The owner may want another
   rejection is enough, and there's no appeal.
 - **Does a demotion spread?** People who were promoted on the demoted reviewer's approvals lose that
   credit, and may lose their standing. What they approved while they were qualified still counts.
+- **Are look-alike letters of two alphabets the same?** No. "rex" with a Cyrillic е is another
+  volunteer, whose work Rex may approve. The log is trusted, and anyone who meant to cheat could as
+  well use a second name. A list of registered volunteers would stop both.
 
 ## Rules that must always hold
 1. Nobody approves a square that they mapped, or a part of one that they mapped, however many
@@ -42,8 +45,10 @@ SPEC.md is a short brief, so these were decided here. The owner may want another
   caller has to check that.
 
 **Standing**
-- Names are the same whatever their case or spacing, and are printed in lower case. The log is
-  trusted to say who did what, so one person with two names is two volunteers.
+- Names are the same whatever their case or spacing, and are printed in lower case. Characters that
+  can't be seen are left out, and wide letters, ligatures and curly apostrophes are made plain. The
+  Turkish ı and İ both count as i, so that IŞIK is Işık. Other accents make a different name.
+- The log is trusted to say who did what, so one person with two names is two volunteers.
 - The first reviewers keep their standing until they're demoted. Others lose it whenever their
   mapping falls short of the promotion rules, which reopens nothing.
 - Each verdict counts once for the mapper, whatever the square's size. Rejecting an approved square

@@ -1,6 +1,7 @@
 // Reads the coordinator's two files: the setup, which is JSON, and the lines of the log.
 import json
 import time
+import unicode
 import ./grid { Region, SquareId }
 import ./project { Event, Setup }
 import ./volunteer { Volunteer }
@@ -23,8 +24,8 @@ pub fn read_setup(source: [u8]) -> Setup { json.decode_strict<Setup>(source) }
 // begins with # starts a comment, so that a remark after a name doesn't make a new volunteer.
 pub fn read_event(line: [u8]) -> Event? {
   text = line.utf8() else fail Mistake.not_utf8
-  var words = text.words().list()
-  if words.find_where(word => word.starts_with("#")) is some(at) { words.truncate(at) }
+  var words = unicode.words(text)
+  if words.find_where(word => starts_comment(word)) is some(at) { words.truncate(at) }
 
   match words[..] {
     [] => none
@@ -41,6 +42,10 @@ pub fn read_event(line: [u8]) -> Event? {
     ["imagery", ..] => fail Mistake.bad_imagery
     else => fail Mistake.unknown_event
   }
+}
+
+fn starts_comment(word: Str) -> Bool {
+  unicode.split_prefix_where(word, char => volunteer.is_invisible(char)).1.starts_with("#")
 }
 
 fn read_square(name: Str) -> SquareId { SquareId.read(name) else fail Mistake.bad_place }

@@ -14,6 +14,11 @@ expect read_event("imagery A1.se taken 1970-01-03T00:00:00Z")
 
 expect read_event(each("", "  ", "# mapped B3 by ann")) is none
 
+test "a comment isn't part of the name, whatever space comes before it" {
+  space = each("\u{a0}", "\u{3000}", " \u{200b}")
+  expect read_event("mapped B3 by rex{space}# done") == :mapped(square_id("B3"), person("rex"))
+}
+
 test "each mistake in a line is named" {
   expect read_event([0xff]) fails :not_utf8
   expect read_event("traced B3 by ann") fails :unknown_event

@@ -76,6 +76,16 @@ test "a finished project has nothing to offer" with scenarios {
   })
 }
 
+test "a character that can't be seen doesn't let a reviewer approve their own work" with scenarios {
+  unseen = each("\u{200b}", "\u{ad}", "\u{2060}", "\u{feff}")
+  with_tool(() => {
+    expect run_command(
+      "squares setup -",
+      input: "mapped A1 by rex{unseen}\napproved A1 by rex",
+    ).stderr == "line 2 refused: they mapped that square, or one that it was split from\n"
+  })
+}
+
 test "a mistake in the setup is explained" with scenarios {
   with_tool(() => {
     write_file("setup", setup.replace(`"A1:D2", "A3:B3"`, ""))

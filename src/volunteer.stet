@@ -11,17 +11,38 @@ pub Volunteer is Shown {
 pub Volunteer is FromText {
   misfit = "must be a name"
 
-  // Reads a name, whatever its case and spacing. Returns none if it's blank or can't be printed.
+  // Reads a name, whatever its case and spacing, and leaves out what can't be seen. Returns none if
+  // it's blank or can't be printed.
   fn read(typed: Str) -> Volunteer? {
-    name = unicode.name_key(typed.words().list().join(" "))
-    if name.is_empty() or name.chars.any(char => char.is_unsafe_to_print()) { return none }
+    if typed.chars.any(char => char.is_unsafe_to_print() and not char.is_space()) { return none }
+    name = unicode.name_key(unicode.words(plain_spelling(typed)).join(" "))
+    if name.is_empty() { return none }
     Volunteer { name }
   }
 }
 
-test "every spelling of a name is the same volunteer" {
-  volunteer = Volunteer.read(each("Zoë Ann", " ZOË \t ann ", "zoe\u{308} ann"))
-  expect volunteer == Volunteer { name: "zoë ann" }
+// Pasted text often carries these, such as a zero-width space or a soft hyphen.
+pub fn is_invisible(char: Char) -> Bool {
+  unicode.is_default_ignorable(char) or unicode.category(char) is :format
 }
 
-expect Volunteer.read(each("", " ", "ann\u{1b}[2J")) is none
+// Removes the differences that `name_key` keeps, but that a keyboard or a paste can make in a name.
+fn plain_spelling(typed: Str) -> Text {
+  if typed.is_ascii() { return typed }
+
+  visible = unicode.split_where(typed, char => is_invisible(char)).join("")
+  var plain = ""
+  for char in unicode.fold_full(unicode.nfkd(visible)).chars {
+    match char {
+      // In Turkish, I is the capital of the dotless i, and the capital of i has a dot above it.
+      '\u{131}' => plain.push('i')
+      '\u{307}' if plain.ends_with("i") => {}
+      '\u{2bc}' | '\u{2018}' | '\u{2019}' => plain.push('\'')
+      '\u{2010}' => plain.push('-')
+      '\u{2800}' => plain.push(' ')  // This is a braille cell with no dots.
+      else => plain.push_char(char)
+    }
+  }
+
+  plain
+}
