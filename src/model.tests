@@ -36,12 +36,17 @@ data Model {
   mappings: List<Step> = [],
   verdicts: List<Verdict> = [],
   demoted_at: Map<Text, Int> = Map(),
+  last_place: Map<Text, Text> = Map(),
 }
 
 fn is_inside(inner: Str, outer: Str) -> Bool { "{inner}.".starts_with("{outer}.") }
 
 fn Model.is_since_demotion(self, verdict: Verdict, who: Str) -> Bool {
   verdict.at > (@demoted_at.get(who) else 0)
+}
+
+fn Model.has_mapped(self, who: Str, place: Str) -> Bool {
+  @mappings.any(each => each.who == who and is_inside(place, each.place))
 }
 
 fn Model.may_review(self, who: Str) -> Bool {
@@ -78,6 +83,7 @@ fn Model.follow(edit self, step: Step) -> Bool {
       }
 
       @mappings.push(step)
+      @last_place[step.who] = step.place
       true
     }
     :split => {
@@ -112,13 +118,10 @@ fn Model.judge(edit self, step: Step) -> Bool {
   index = @plots.find_where(plot => plot.name == step.place) else return false
   was = @plots[index]
   is_approval = step.action is :approve
-  if @mappings.any(each => each.who == step.who and is_inside(step.place, each.place)) {
-    return false
-  }
-
-  if not @may_review(step.who) { return false }
+  if @has_mapped(step.who, step.place) or not @may_review(step.who) { return false }
   if was.state != "mapped" and (is_approval or was.state != "approved") { return false }
 
+  @last_place[step.who] = step.place
   at = @verdicts.size + 1
   @verdicts.push(Verdict { at, author: was.author, reviewer: step.who, is_approval })
   @plots[index] = Plot {
@@ -141,6 +144,50 @@ fn Model.judge(edit self, step: Step) -> Bool {
   }
 
   true
+}
+
+// Sorts row by row, and within a cell by its corners.
+fn reading_order(name: Str) -> Text {
+  var key = "{name[1..2]}{name}"
+  for at, corner in corners { key = key.replace(corner, "{at}") }
+  key
+}
+
+fn steps_between(one: Str, other: Str) -> Int {
+  max((Int(one[0]) - Int(other[0])).abs(), (Int(one[1]) - Int(other[1])).abs())
+}
+
+// Deals by the rules in NOTES.md, and returns each person's tasks, such as "fix A1.nw".
+fn Model.deal(self, people: [Text], count: Size) -> List<List<Text>> {
+  jobs = Map.of_pairs([
+    ("unmapped", "map"),
+    ("outdated", "update"),
+    ("rejected", "fix"),
+    ("mapped", "review"),
+  ])
+  var dealt = @plots
+    .filter(plot => plot.state == "rejected" and people.has(plot.author))
+    .map(plot => plot.name)
+
+  people.map(who => {
+    wanted: List<Text> = if @may_review(who) {
+      ["mapped", "rejected", "outdated", "unmapped"]
+    } else {
+      ["unmapped", "outdated", "rejected"]
+    }
+
+    ranked = @plots
+      .filter(plot => wanted.has(plot.state))
+      .filter(plot => plot.state != "mapped" or not @has_mapped(who, plot.name))
+      .sorted_by(plot => reading_order(plot.name))
+      .sorted_by(plot => steps_between(plot.name, @last_place.get(who) else plot.name))
+      .sorted_by(plot => wanted.find(plot.state) else panic("it's wanted"))
+      .sorted_by(plot => dealt.count(name => name == plot.name))
+      .sorted_by(plot => plot.state != "rejected" or plot.author != who)
+
+    for plot in ranked.first_items(count) { dealt.push(plot.name) }
+    ranked.first_items(count).map(plot => "{jobs[plot.state]} {plot.name}")
+  })
 }
 
 fn Model.describe(self, plot: Plot) -> Text {
@@ -215,9 +262,20 @@ fn check_suggestions(real: Project, model: Model) {
   }
 }
 
+// Some of the people, in any order, are dealt just what the model deals them.
+fn check_dealing(edit rng: random.Rng, real: Project, model: Model) {
+  var everyone = copy names
+  rng.shuffle(edit everyone)
+  people = everyone.first_items(1 + rng.below(names.size))
+  count = rng.below(6)
+  plans = suggestions.suggest(real, people.map(name => person(name)), count)
+  expect plans.map(plan => plan.tasks.map(task => "{task.job.name} {task.square}"))
+    == model.deal(people, count)
+}
+
 // Runs one log through both, under rules of its own, and returns the model at its end.
 fn compare(seed: u64) -> Model {
-  var rng = random.new(seed)
+  var rng = random.new(seed), dealer = random.new(seed)
   rules = Rules {
     approvals_to_promote: 1 + rng.below(3),
     max_rejected_percent: [100, 50, 25, 0][rng.below(4)],
@@ -242,6 +300,9 @@ fn compare(seed: u64) -> Model {
     for name in names {
       expect real.roster.is_qualified(person(name)) == model.may_review(name)
     }
+
+    check_dealing(edit dealer, real, model)
+    if number % 10 == 0 { check_suggestions(real, model) }
   }
 
   model
