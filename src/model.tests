@@ -3,6 +3,7 @@
 import random
 import ./fixtures { block, day, person, square_id }
 import ./project { Event, Project, Setup }
+import ./reports
 import ./square { Status }
 import ./standing { Rules }
 import ./suggestions
@@ -36,6 +37,7 @@ data Model {
   mappings: List<Step> = [],
   verdicts: List<Verdict> = [],
   demoted_at: Map<Text, Int> = Map(),
+  demotions: List<Text> = [],
   last_place: Map<Text, Text> = Map(),
 }
 
@@ -49,26 +51,36 @@ fn Model.has_mapped(self, who: Str, place: Str) -> Bool {
   @mappings.any(each => each.who == who and is_inside(place, each.place))
 }
 
-fn Model.may_review(self, who: Str) -> Bool {
-  if appointed.any(name => name == who) and not @demoted_at.has(who) { return true }
+// Counts the approvals and the rejections of someone's mapping.
+fn Model.received(self, who: Str) -> (Int, Int) {
   own = @verdicts.filter(each => each.author == who and @is_since_demotion(each, who))
-  bad = own.count(each => not each.is_approval)
   good = own.count(each => {
     each.is_approval and each.undone_by.is_empty() and @is_since_demotion(each, each.reviewer)
   })
 
+  (good, own.count(each => not each.is_approval))
+}
+
+// Counts the approvals that someone gave, and how many of those others overturned.
+fn Model.given(self, who: Str) -> (Int, Int) {
+  given = @verdicts.filter(each => {
+    each.is_approval and each.reviewer == who and @is_since_demotion(each, who)
+  })
+
+  (given.size, given.count(each => each.undone_by.any(name => name != who)))
+}
+
+fn Model.may_review(self, who: Str) -> Bool {
+  if appointed.any(name => name == who) and not @demoted_at.has(who) { return true }
+  (good, bad) = @received(who)
   good >= @rules.approvals_to_promote
     and (100 * bad).ceil_div(good + bad) <= @rules.max_rejected_percent
 }
 
 fn Model.keeps_being_overturned(self, who: Str) -> Bool {
-  given = @verdicts.filter(each => {
-    each.is_approval and each.reviewer == who and @is_since_demotion(each, who)
-  })
-
-  overturned = given.count(each => each.undone_by.any(name => name != who))
+  (given, overturned) = @given(who)
   overturned >= @rules.overturns_to_demote
-    and (100 * overturned).ceil_div(given.size) > @rules.max_overturned_percent
+    and (100 * overturned).ceil_div(given) > @rules.max_overturned_percent
 }
 
 // Returns whether the step was accepted.
@@ -136,6 +148,7 @@ fn Model.judge(edit self, step: Step) -> Bool {
   approver = @verdicts[was.approved_at - 1].reviewer
   if @keeps_being_overturned(approver) {
     @demoted_at[approver] = at
+    @demotions.push(approver)
     for edit plot in @plots {
       if plot.state == "approved" and @verdicts[plot.approved_at - 1].reviewer == approver {
         plot.state = "mapped"
@@ -188,6 +201,57 @@ fn Model.deal(self, people: [Text], count: Size) -> List<List<Text>> {
     for plot in ranked.first_items(count) { dealt.push(plot.name) }
     ranked.first_items(count).map(plot => "{jobs[plot.state]} {plot.name}")
   })
+}
+
+const titles: Map<Text, Text> = Map.of_pairs([
+  ("approved", "trusted"),
+  ("mapped", "awaiting review"),
+  ("rejected", "rejected"),
+  ("outdated", "outdated"),
+  ("unmapped", "unmapped"),
+])
+
+// The lines that `report` should print, with one space between columns.
+fn Model.report(self) -> List<Text> {
+  var lines: List<Text> = ["status area squares"]
+  whole = @plots.sum(plot => specks_in(plot))
+  for state, title in titles {
+    plots = @plots.filter(plot => plot.state == state)
+    share = plots.sum(plot => specks_in(plot)) * 10_000 / whole
+    lines.push("{title} {share / 100}.{share / 10 % 10}{share % 10}% {plots.size}")
+  }
+
+  lines.append(["", "volunteer standing approved rejected overturned demoted next"])
+  people =
+    names.filter(who => appointed.has(who) or @mappings.any(each => each.who == who)).sorted()
+  for at, tasks in @deal(people, 3) {
+    who = people[at]
+    standing = if @may_review(who) { "reviewer" } else { "mapper" }
+    (good, bad) = @received(who)
+    (given, overturned) = @given(who)
+    demotions = @demotions.count(name => name == who)
+    next: Text = if tasks.is_empty() { "nothing to do" } else { tasks.join(", ") }
+    lines.push("{who} {standing} {good} {bad} {overturned} of {given} {demotions} {next}")
+  }
+
+  lines
+}
+
+// A speck is a cell that's been split 20 times, which is far deeper than these logs go.
+fn specks_in(plot: Plot) -> Int { Int(4).pow(20 - plot.name.count(".")) }
+
+// The same for `squares`.
+fn Model.listing(self) -> List<Text> {
+  var lines: List<Text> = ["square status imagery approved by mapped by"]
+  for plot in @plots.sorted_by(plot => reading_order(plot.name)) {
+    reviewer = if plot.state == "approved" { @verdicts[plot.approved_at - 1].reviewer } else { "-" }
+    mappers =
+      Set.of(@mappings.filter(each => is_inside(plot.name, each.place)).map(each => each.who))
+    mapped_by: Text = if mappers.is_empty() { "-" } else { mappers.keys().join(", ") }
+    lines.push("{plot.name} {titles[plot.state]} {day(plot.imagery)} {reviewer} {mapped_by}")
+  }
+
+  lines
 }
 
 fn Model.describe(self, plot: Plot) -> Text {
@@ -273,6 +337,10 @@ fn check_dealing(edit rng: random.Rng, real: Project, model: Model) {
     == model.deal(people, count)
 }
 
+fn unaligned(printed: Str) -> List<Text> {
+  printed.lines().map(line => line.words().list().join(" "))
+}
+
 // Runs one log through both, under rules of its own, and returns the model at its end.
 fn compare(seed: u64) -> Model {
   var rng = random.new(seed), dealer = random.new(seed)
@@ -302,7 +370,11 @@ fn compare(seed: u64) -> Model {
     }
 
     check_dealing(edit dealer, real, model)
-    if number % 10 == 0 { check_suggestions(real, model) }
+    if number % 10 == 0 {
+      check_suggestions(real, model)
+      expect unaligned(reports.overview(real, 3)) == model.report()
+      expect unaligned(reports.square_table(real)) == model.listing()
+    }
   }
 
   model
@@ -315,4 +387,10 @@ test "a project agrees with the model after every step of a long log" {
   // The logs have to reach the rules that matter, or agreeing would show little.
   expect models.count(model => not model.demoted_at.is_empty()) >= 20
   expect models.count(model => model.verdicts.any(each => not appointed.has(each.reviewer))) >= 20
+}
+
+// With `stet test --for`, this one goes on to logs that have never been tried.
+test "a project agrees with the model from any seed" (seed: u64) {
+  set_time_limit(120s)
+  _ = compare(seed)
 }
