@@ -1,7 +1,6 @@
 // Which squares each volunteer should take next.
-import sorted
 import ./grid { SquareId }
-import ./project { Project }
+import ./project { Project, has_no_repeats, is_listed }
 import ./square { Square }
 import ./volunteer { Volunteer }
 
@@ -48,7 +47,11 @@ pub proof fn jobs_are_accepted(project: Project, id: SquareId, volunteer: Volunt
 // Deals up to `count` squares to each of these volunteers in turn, best first. A square that's been
 // dealt is offered again only to someone who has too little else to do.
 pub fn suggest(project: Project, volunteers: [Volunteer], count: Size) -> List<Plan> {
-  open = project.squares().filter(((_, square)) => square.status is not :approved(_))
+  claim result.size == volunteers.size
+  claim every at, plan in result { plan.volunteer == volunteers[at] }
+  claim every plan in result { is_good_offer(project, plan.volunteer, plan.tasks, count) }
+
+  open = open_squares(project)
 
   // Rejected work is held for its own mapper, even if their turn comes later.
   var times_offered = open.map(((_, square)) => {
@@ -56,18 +59,70 @@ pub fn suggest(project: Project, volunteers: [Volunteer], count: Size) -> List<P
   })
 
   volunteers.map(volunteer => {
-    var tasks = List<Task>()
-    for (fit, job) in sorted.smallest(
-      fits(project, volunteer, open, times_offered),
-      count,
-      (a, b) => a.0 < b.0,
-    ) {
-      times_offered[fit.position] += 1
-      tasks.push(Task { job, square: open[fit.position].0 })
-    }
-
-    Plan { volunteer, tasks }
+    Plan { volunteer, tasks: deal_to(project, volunteer, open, edit times_offered, count) }
   })
+}
+
+fn open_squares(project: Project) -> List<(SquareId, read Square)> {
+  claim are_open_squares(project, result)
+
+  project.squares().filter(((_, square)) => square.status is not :approved(_))
+}
+
+fn deal_to(
+  project: Project,
+  volunteer: Volunteer,
+  open: [(SquareId, read Square)],
+  edit times_offered: [Int],
+  count: Size,
+) -> List<Task> {
+  proved require are_open_squares(project, open)
+  claim is_good_offer(project, volunteer, result, count)
+
+  chosen = best(fits(project, volunteer, open, times_offered), count)
+  for (fit, _) in chosen { times_offered[fit.position] += 1 }
+  chosen.map(((fit, job)) => Task { job, square: open[fit.position].0 })
+}
+
+// Picks the best few in one pass. `sorted.smallest` does that too, but a proof can't tell that its
+// answers come from its input.
+fn best(found: [(Fit, Job)], count: Size) -> List<(Fit, Job)> {
+  proved require are_distinct(found)
+  claim result.size == min(count, found.size) and are_distinct(result)
+  claim every each in result { found.has(each) }
+  claim if found.size <= count {
+    every each in found { result.has(each) }
+  }
+
+  var kept = List<(Fit, Job)>(), cutoff: Fit? = none
+  for at, candidate in found {
+    invariant min(count, at) <= kept.size <= at and are_distinct(kept)
+    invariant every each in kept { found[..at].has(each) }
+    invariant if at <= count { cutoff is none and kept == found[..at] }
+
+    if cutoff is some(worst) and worst < candidate.0 { continue }
+    kept.push(candidate)
+    if kept.size > 2 * count {
+      keep_best(edit kept, count)
+      cutoff = kept.last()?.0
+    }
+  }
+
+  keep_best(edit kept, count)
+  kept
+}
+
+fn keep_best(edit found: List<(Fit, Job)>, count: Size) {
+  proved require are_distinct(found)
+  claim found.size == min(count, old found.size) and are_distinct(found)
+  claim every each in found { (old found).has(each) }
+  claim if old found.size <= count {
+    every each in old found { found.has(each) }
+  }
+
+  found.sort_with((a, b) => a.0 < b.0)
+  prove are_distinct(found)
+  found.truncate(count)
 }
 
 // Weighs each of the open squares that the volunteer may work on.
@@ -77,10 +132,28 @@ fn fits(
   open: [(SquareId, read Square)],
   times_offered: [Int],
 ) -> List<(Fit, Job)> {
+  proved require every entry in open { project.square(entry.0) == entry.1 }
+  claim are_distinct(result)
+  claim every each in result {
+    0 <= each.0.position < open.size
+      and is_useful(project, volunteer, Task { job: each.1, square: open[each.0.position].0 })
+  }
+
+  claim every position, entry in open {
+    every job: Job {
+      if is_useful(project, volunteer, Task { job, square: entry.0 }) {
+        any each in result { each.0.position == position and each.1 == job }
+      }
+    }
+  }
+
   is_qualified = project.roster.is_qualified(volunteer)
   last_cell = project.last_worked.get(volunteer)
   var found = List<(Fit, Job)>()
   for position, (id, square) in open {
+    invariant are_distinct(found)
+    invariant every each in found { each.0.position < position }
+
     job = job_for(square, volunteer, is_qualified) else continue
     fit = Fit {
       is_not_own_fix: not (square.status is :rejected(mapper) and mapper == volunteer),
@@ -94,4 +167,48 @@ fn fits(
   }
 
   found
+}
+
+// The rest are the terms that the claims use.
+
+// Every task is useful, none comes twice, and there are `count` of them unless that's all there is.
+spec fn is_good_offer(project: Project, volunteer: Volunteer, tasks: [Task], count: Int) -> Bool {
+  tasks.size <= count
+    and every task in tasks { is_useful(project, volunteer, task) }
+    and every later in 0..tasks.size {
+      every earlier in 0..later { tasks[earlier].square != tasks[later].square }
+    }
+    and every task: Task {
+      if tasks.size < count and is_useful(project, volunteer, task) { tasks.has(task) }
+    }
+}
+
+// The square needs this job done, and the project would accept it from this volunteer. For a
+// review, it would accept either verdict.
+spec fn is_useful(project: Project, volunteer: Volunteer, task: Task) -> Bool {
+  square = project.square(task.square) else return false
+  can_map = project.refusal(:mapped(task.square, volunteer)) is none
+  match task.job {
+    :map => can_map and square.status is :unmapped
+    :update => can_map and square.status is :outdated
+    :fix => can_map and square.status is :rejected(_)
+    :review => project.refusal(:approved(task.square, volunteer)) is none
+      and project.refusal(:rejected(task.square, volunteer)) is none
+  }
+}
+
+spec fn are_distinct(found: [(Fit, Job)]) -> Bool {
+  every later in 0..found.size {
+    every earlier in 0..later { found[earlier].0.position != found[later].0.position }
+  }
+}
+
+spec fn are_open_squares(project: Project, open: [(SquareId, read Square)]) -> Bool {
+  has_no_repeats(open)
+    and every entry in open { project.square(entry.0) == entry.1 }
+    and every id: SquareId {
+      if project.square(id) is some(square) and square.status is not :approved(_) {
+        is_listed(open, id)
+      }
+    }
 }
