@@ -2,7 +2,7 @@
 import json { Json }
 import ./grid { Block, Cell, Region, SquareId }
 import ./square { Approval, Square }
-import ./standing { Roster, Rules }
+import ./standing { Record, Roster, Rules }
 import ./tiling { Tiling }
 import ./volunteer { Volunteer }
 
@@ -45,6 +45,13 @@ pub type Project {
     every cell: Cell { @cells.has(cell) == (old self).cells.has(cell) }
   }
 
+  // The next approval's number is new, so it can't replace an earlier credit.
+  claim every volunteer: Volunteer {
+    every number: Int {
+      if @roster.record_of(volunteer).credits.has(number) { number <= @approvals_given }
+    }
+  }
+
 pub fn Project.new(setup: Setup) -> Project {
   claim every cell: Cell {
     result.cells.has(cell) == setup.area.any(block => block.has(cell))
@@ -54,6 +61,13 @@ pub fn Project.new(setup: Setup) -> Project {
     if result.square(id) is some(square) {
       square.status is :unmapped and square.imagery == setup.imagery_taken
     }
+  }
+
+  claim result.roster.rules == setup.rules
+  claim every volunteer: Volunteer {
+    is_appointed = setup.first_reviewers.has(volunteer)
+    result.roster.is_qualified(volunteer) == is_appointed
+      and result.roster.record_of(volunteer) == Record { is_appointed }
   }
 
   var cells = Map<Cell, Tiling>()
@@ -141,6 +155,15 @@ pub fn Project.apply(edit self, event: Event) {
 
   claim if succeeds and event is :approved(id, reviewer) { @is_approved_by(id, reviewer) }
 
+  // The same people may reject it, and may still do so once it's approved.
+  claim if event is :rejected(id, reviewer) {
+    succeeds
+      == (before.square(id) is some(square)
+        and is_traced(square)
+        and before.roster.is_qualified(reviewer)
+        and not square.mappers.has(reviewer))
+  }
+
   // There's no other way to an approval, apart from inheriting it in a split.
   claim every id: SquareId {
     if @square(id) is some(now) and now.status is :approved(approval) {
@@ -175,6 +198,7 @@ pub fn Project.apply(edit self, event: Event) {
   }
 
   claim carries_out_demotions(before, self)
+  claim if succeeds { keeps_score(before, event, self) }
 
   if @refusal(event) is some(refusal) { fail refusal }
 
@@ -216,6 +240,7 @@ fn Project.cover_block(edit self, block: Block, taken: Moment) {
 
 fn Project.approve(edit self, id: SquareId, reviewer: Volunteer) {
   proved require @refusal(:approved(id, reviewer)) is none
+  claim scores_approval(old self, id, reviewer, self)
 
   mapper = @square(id)?.author() else panic("a square that's under review has an author")
   @approvals_given += 1
@@ -238,6 +263,7 @@ fn Project.reject(edit self, id: SquareId, reviewer: Volunteer) {
   }
 
   claim carries_out_demotions(old self, self)
+  claim scores_rejection(old self, id, reviewer, self)
 
   before = @square(id) else panic("a square that's under review is current")
   mapper = before.author() else panic("a square that's under review has an author")
@@ -404,5 +430,51 @@ spec fn carries_out_demotions(before: Project, after: Project) -> Bool {
       not after.roster.is_qualified(reviewer)
         and every id: SquareId { not after.is_approved_by(id, reviewer) }
     }
+  }
+}
+
+// Standing changes only by a verdict, which counts for whoever mapped that square last.
+spec fn keeps_score(before: Project, event: Event, after: Project) -> Bool {
+  match event {
+    :approved(id, reviewer) => scores_approval(before, id, reviewer, after)
+    :rejected(id, reviewer) => scores_rejection(before, id, reviewer, after)
+    :mapped(_, _) | :split(_) | :imagery(_, _) => after.roster.has_same_records(before.roster)
+      and after.approvals_given == before.approvals_given
+  }
+}
+
+spec fn scores_approval(
+  before: Project,
+  id: SquareId,
+  reviewer: Volunteer,
+  after: Project,
+) -> Bool {
+  opaque
+  some(:mapped(mapper)) = before.square(id)?.status else return false
+  approval = Approval { number: after.approvals_given, reviewer, mapper }
+  after.approvals_given == before.approvals_given + 1
+    and after.square(id)?.status == :approved(approval)
+    and after.roster.follows_approval(before.roster, approval)
+    and after.roster.record_of(mapper).credits.size
+      == before.roster.record_of(mapper).credits.size + 1
+}
+
+// Rejecting an approved square counts as a rejection, and then as an overturn.
+spec fn scores_rejection(
+  before: Project,
+  id: SquareId,
+  reviewer: Volunteer,
+  after: Project,
+) -> Bool {
+  opaque
+  some(:rejected(mapper)) = after.square(id)?.status else return false
+  after.approvals_given == before.approvals_given and match before.square(id)?.status {
+    some(:mapped(author)) =>
+      author == mapper and after.roster.follows_rejection(before.roster, mapper)
+    some(:approved(approval)) => approval.mapper == mapper and any between: Roster {
+      between.follows_rejection(before.roster, mapper)
+        and after.roster.follows_overturn(between, approval, reviewer)
+    }
+    else => false
   }
 }
