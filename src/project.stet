@@ -200,6 +200,26 @@ pub fn Project.apply(edit self, event: Event) {
   claim carries_out_demotions(before, self)
   claim if succeeds { keeps_score(before, event, self) }
 
+  // Nobody can promote themselves, or be promoted by someone who isn't qualified.
+  claim every volunteer: Volunteer {
+    if @roster.is_qualified(volunteer) and not before.roster.is_qualified(volunteer) {
+      event is :approved(id, reviewer)
+        and reviewer != volunteer
+        and before.roster.is_qualified(reviewer)
+        and before.square(id)?.status == :mapped(volunteer)
+    }
+  }
+
+  // Nobody is demoted unless someone else who is qualified rejects a square that they approved.
+  claim every volunteer: Volunteer {
+    if @roster.demotions(volunteer) != before.roster.demotions(volunteer) {
+      event is :rejected(id, challenger)
+        and challenger != volunteer
+        and before.roster.is_qualified(challenger)
+        and before.is_approved_by(id, volunteer)
+    }
+  }
+
   if @refusal(event) is some(refusal) { fail refusal }
 
   match event {

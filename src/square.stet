@@ -23,6 +23,8 @@ pub type Square {
   pub readonly imagery: Moment,
 }
   claim if @status is :approved(approval) { not @mappers.has(approval.reviewer) }
+  claim if @status is :approved(approval) { @mappers.has(approval.mapper) }
+  claim if @status is :mapped(mapper) { @mappers.has(mapper) }
 
 pub fn Square.new(imagery: Moment) -> Square { Square { status: :unmapped, mappers: [], imagery } }
 
