@@ -1,6 +1,6 @@
 // The library's entry: a project, which folds a log of events into squares and standing.
 import json { Json }
-import ./grid { Block, Cell, Region, SquareId }
+import ./grid { Block, Cell, Quarter, Region, SquareId }
 import ./square { Approval, Square }
 import ./standing { Record, Roster, Rules }
 import ./tiling { Tiling }
@@ -172,6 +172,21 @@ pub fn Project.apply(edit self, event: Event) {
     }
   }
 
+  // No approval is lost without a reason.
+  claim every id: SquareId {
+    if before.square(id) is some(was) and was.status is :approved(_) {
+      @square(id)?.status == was.status
+        or ends_work(event, id, was)
+        or is_reopened(before, id, self)
+    }
+  }
+
+  // A current square can always be split, and each quarter starts out just like it.
+  claim if event is :split(id) and before.square(id) is some(was) {
+    @square(id) is none
+      and every quarter: Quarter { @square_at(id.cell, id.quarters + [quarter]) == was }
+  }
+
   // Newer imagery ends the work on every square that it touches, and only mapping brings it back.
   claim every id: SquareId {
     if event is :imagery(region, taken)
@@ -279,6 +294,12 @@ fn Project.reject(edit self, id: SquareId, reviewer: Volunteer) {
         and now.imagery == was.imagery
         and (now.status == was.status
           or (is_traced(was) and now.status is :mapped(_) | :rejected(_)))
+    }
+  }
+
+  claim every other: SquareId {
+    if other != id and (old self).square(other) is some(was) {
+      @square(other) == was or is_reopened(old self, other, self)
     }
   }
 
@@ -417,6 +438,23 @@ spec fn shares_ground(region: Region, id: SquareId) -> Bool {
 // Whether the square has work that's trusted, or that an approval could make trusted.
 spec fn is_traced(square: Square) -> Bool { square.status is :mapped(_) | :approved(_) }
 
+// Whether the event maps this square again, splits it, rejects it or outdates it.
+spec fn ends_work(event: Event, id: SquareId, square: Square) -> Bool {
+  match event {
+    :mapped(ground, _) => is_within(id, ground)
+    :split(named) | :rejected(named, _) => named == id
+    :approved(_, _) => false
+    :imagery(region, taken) => shares_ground(region, id) and taken > square.imagery
+  }
+}
+
+// Whether the square's reviewer was demoted, and it's waiting for another review of the same work.
+spec fn is_reopened(before: Project, id: SquareId, after: Project) -> Bool {
+  before.square(id)?.status is some(:approved(approval))
+    and after.roster.demotions(approval.reviewer) > before.roster.demotions(approval.reviewer)
+    and after.square(id)?.status == :mapped(approval.mapper)
+}
+
 spec fn is_self_approval(earlier: Event, later: Event) -> Bool {
   earlier is :mapped(mapped, mapper)
     and later is :approved(approved, reviewer)
@@ -435,6 +473,10 @@ spec fn Project.is_approved_by(self, id: SquareId, reviewer: Volunteer) -> Bool 
   @square(id) is some(square)
     and square.status is :approved(approval)
     and approval.reviewer == reviewer
+}
+
+spec fn Project.square_at(self, cell: Cell, quarters: [Quarter]) -> Square? {
+  (try @cells.get(cell)).squares.get(quarters)
 }
 
 spec fn Project.square_or_parent(self, id: SquareId) -> Square? {
