@@ -1,6 +1,7 @@
 // How much of the project area is trusted, and what the rest is waiting for.
 import ./project { Project }
 import ./square { Status }
+import ./tiling { Tiling, specks_in }
 
 pub table Stage   | title: Str {
   trusted         | "trusted"
@@ -18,6 +19,8 @@ pub table stage_of(status: Status) -> Stage {
   :unmapped    => :unmapped
 }
 
+claim every status: Status { (stage_of(status) is :trusted) == (status is :approved(_)) }
+
 // The percentage is of the area, and is rounded down, so 100.00 means that nothing is left.
 pub data Share { squares: Int, hundredths_of_percent: Int }
 
@@ -26,17 +29,122 @@ pub fn Share.percent(self) -> Text {
 }
 
 pub fn share(project: Project, stage: Stage) -> Share {
-  var squares_by_depth = List<Int>()
-  for _, tiling in project.cells {
-    for quarters, square in tiling.squares {
-      if stage_of(square.status) != stage { continue }
-      squares_by_depth.grow_to(max(squares_by_depth.size, quarters.size + 1), 0)
-      squares_by_depth[quarters.size] += 1
+  claim result.squares == project.cells.entry_list().sum(cell => squares_at(cell.value, stage))
+
+  // It's the exact share of the area, counted in specks of any size that's small enough.
+  claim every depth: Size {
+    if every _, tiling in project.cells { tiling.is_coarser_than(depth) } {
+      result.hundredths_of_percent
+        == 10_000 * area_at(project, stage, depth) / (project.cells.size * specks_in(0, depth))
     }
   }
 
-  // Carrying up from the smallest squares rounds just as one exact division would, at any depth.
+  squares_by_depth = count_by_depth(project, stage)
+  hundredths = hundredths_of_cell(squares_by_depth)
+  Share { squares: squares_by_depth.sum(), hundredths_of_percent: hundredths / project.cells.size }
+}
+
+fn count_by_depth(project: Project, stage: Stage) -> List<Size> {
+  claim result.sum() == project.cells.entry_list().sum(cell => squares_at(cell.value, stage))
+  claim every depth: Size {
+    area_from(result, 0, depth) == area_at(project, stage, depth)
+  }
+
+  claim every depth: Size {
+    if every _, tiling in project.cells { tiling.is_coarser_than(depth) } { result.size <= depth }
+  }
+
+  var counts = List<Size>()
+  for _, tiling in project.cells { count_cell(edit counts, tiling, stage) }
+  counts
+}
+
+fn count_cell(edit counts: List<Size>, tiling: Tiling, stage: Stage) {
+  claim counts.sum() == (old counts).sum() + squares_at(tiling, stage)
+  claim every depth: Size {
+    area_from(counts, 0, depth)
+      == area_from(old counts, 0, depth) + cell_area_at(tiling, stage, depth)
+  }
+
+  claim every depth: Size {
+    if tiling.is_coarser_than(depth) and old counts.size <= depth { counts.size <= depth }
+  }
+
+  for quarters, square in tiling.squares {
+    if stage_of(square.status) == stage { count_square(edit counts, quarters.size) }
+  }
+}
+
+fn count_square(edit counts: List<Size>, splits: Size) {
+  claim counts.size == max(old counts.size, splits + 1) and counts.sum() == (old counts).sum() + 1
+  claim every depth: Size {
+    area_from(counts, 0, depth) == area_from(old counts, 0, depth) + specks_in(splits, depth)
+  } by {
+    one_more_square(old counts, counts, splits, 0, depth)
+  }
+
+  counts.grow_to(max(counts.size, splits + 1), 0)
+  counts[splits] += 1
+}
+
+// Carrying up from the smallest squares rounds just as one exact division would, at any depth.
+fn hundredths_of_cell(counts: [Size]) -> Int {
+  claim result >= 0
+  claim every depth: Size {
+    if counts.size <= depth {
+      result == 10_000 * area_from(counts, 0, depth) / specks_in(0, depth)
+    }
+  }
+
   var area = 0
-  for count in reverse squares_by_depth { area = area / 4 + count * 10_000 }
-  Share { squares: squares_by_depth.sum(), hundredths_of_percent: area / project.cells.size }
+  for splits, count in reverse counts {
+    invariant area >= 0
+    invariant every depth: Size {
+      if counts.size <= depth {
+        area == 10_000 * area_from(counts, splits, depth) / specks_in(splits, depth)
+      }
+    }
+
+    area = area / 4 + count * 10_000
+  }
+
+  area
+}
+
+// The rest are the terms that the claims use, and their lemmas.
+
+spec fn squares_at(tiling: Tiling, stage: Stage) -> Int {
+  tiling.squares.entry_list().count(square => stage_of(square.value.status) == stage)
+}
+
+spec fn area_at(project: Project, stage: Stage, depth: Int) -> Int {
+  project.cells.entry_list().sum(cell => cell_area_at(cell.value, stage, depth))
+}
+
+spec fn cell_area_at(tiling: Tiling, stage: Stage, depth: Int) -> Int {
+  tiling.squares.entry_list().sum(square => {
+    if stage_of(square.value.status) == stage { specks_in(square.key.size, depth) } else { 0 }
+  })
+}
+
+// The specks in the counted squares that have been split at least this many times.
+spec fn area_from(counts: [Size], splits: Int, depth: Int) -> Int {
+  decreases counts.size - splits
+  claim result >= 0
+
+  if not 0 <= splits < counts.size { return 0 }
+  counts[splits] * specks_in(splits, depth) + area_from(counts, splits + 1, depth)
+}
+
+proof fn one_more_square(was: [Size], now: [Size], splits: Int, from: Int, depth: Int) {
+  require from >= 0, splits >= 0, now.size == max(was.size, splits + 1)
+  require every at in 0..now.size {
+    now[at] == (was.get(at) else 0) + if at == splits { 1 } else { 0 }
+  }
+
+  decreases now.size - from
+  claim area_from(now, from, depth)
+    == area_from(was, from, depth) + if from <= splits { specks_in(splits, depth) } else { 0 }
+
+  if from < now.size { one_more_square(was, now, splits, from + 1, depth) }
 }

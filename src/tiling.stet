@@ -104,3 +104,15 @@ pub fn Tiling.reopen(edit self, reviewer: Volunteer) {
 
   for _, edit square in @squares { square.reopen(reviewer) }
 }
+
+// Areas are measured in specks. A speck is what's left of a cell after `depth` splits, and this is
+// how many are in a square that took `splits` of them.
+pub spec fn specks_in(splits: Int, depth: Int) -> Int {
+  claim result >= 1
+
+  Int(4).power(max(depth - splits, 0))
+}
+
+pub spec fn Tiling.is_coarser_than(self, depth: Int) -> Bool {
+  every quarters, _ in @squares { quarters.size < depth }
+}
