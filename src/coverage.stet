@@ -1,7 +1,7 @@
 // How much of the project area is trusted, and what the rest is waiting for.
 import ./project { Project }
 import ./square { Status }
-import ./tiling { Tiling, specks_in }
+import ./tiling { Tiling, area_of, specks_in }
 
 pub table Stage   | title: Str {
   trusted         | "trusted"
@@ -38,6 +38,14 @@ pub fn share(project: Project, stage: Stage) -> Share {
         == 10_000 * area_at(project, stage, depth) / (project.cells.size * specks_in(0, depth))
     }
   }
+
+  // However small a gap is, it's never reported as done.
+  claim 0 <= result.hundredths_of_percent <= 10_000
+  claim (result.hundredths_of_percent == 10_000) == is_all_at(project, stage)
+
+  spec finest: Size = 1 << 56
+  prove every _, tiling in project.cells { tiling.is_coarser_than(finest) }
+  proof area_is_whole(project, stage, finest)
 
   squares_by_depth = count_by_depth(project, stage)
   hundredths = hundredths_of_cell(squares_by_depth)
@@ -117,6 +125,14 @@ spec fn squares_at(tiling: Tiling, stage: Stage) -> Int {
   tiling.squares.entry_list().count(square => stage_of(square.value.status) == stage)
 }
 
+spec fn is_all_at(project: Project, stage: Stage) -> Bool {
+  every _, tiling in project.cells { is_cell_at(tiling, stage) }
+}
+
+spec fn is_cell_at(tiling: Tiling, stage: Stage) -> Bool {
+  every _, square in tiling.squares { stage_of(square.status) == stage }
+}
+
 spec fn area_at(project: Project, stage: Stage, depth: Int) -> Int {
   project.cells.entry_list().sum(cell => cell_area_at(cell.value, stage, depth))
 }
@@ -147,4 +163,26 @@ proof fn one_more_square(was: [Size], now: [Size], splits: Int, from: Int, depth
     == area_from(was, from, depth) + if from <= splits { specks_in(splits, depth) } else { 0 }
 
   if from < now.size { one_more_square(was, now, splits, from + 1, depth) }
+}
+
+proof fn area_is_whole(project: Project, stage: Stage, depth: Size) {
+  require every _, tiling in project.cells { tiling.is_coarser_than(depth) }
+
+  spec whole = project.cells.size * specks_in(0, depth)
+  claim area_at(project, stage, depth) <= whole
+  claim (area_at(project, stage, depth) == whole) == is_all_at(project, stage)
+
+  prove every cell in project.cells.entry_list() {
+    cell_area_at(cell.value, stage, depth) <= specks_in(0, depth)
+      and (cell_area_at(cell.value, stage, depth) == specks_in(0, depth))
+        == is_cell_at(cell.value, stage)
+  } by {
+    cell_area_is_whole(cell.value, stage, depth)
+  }
+}
+
+proof fn cell_area_is_whole(tiling: Tiling, stage: Stage, depth: Size) {
+  claim cell_area_at(tiling, stage, depth) <= area_of(tiling.squares, depth)
+  claim (cell_area_at(tiling, stage, depth) == area_of(tiling.squares, depth))
+    == is_cell_at(tiling, stage)
 }

@@ -40,6 +40,8 @@ pub type Project {
   pub readonly last_worked: Map<Volunteer, Cell> = Map(),
   approvals_given: Size = 0,
 }
+  claim not @cells.is_empty()
+
   // The area never changes, and Tiling's claims say that each of its cells is covered exactly once.
   claim every method {
     every cell: Cell { @cells.has(cell) == (old self).cells.has(cell) }
@@ -82,6 +84,8 @@ pub fn Project.new(setup: Setup) -> Project {
     }
   }
 
+  prove setup.area[0].has(setup.area[0].first)
+  prove cells.has(setup.area[0].first)
   Project { cells, roster: Roster.new(setup.rules, setup.first_reviewers) }
 }
 

@@ -19,6 +19,11 @@ pub type Tiling { pub readonly squares: Map<List<Quarter>, Square> }
     any quarters, _ in @squares { overlaps(quarters, spot) }
   }
 
+  // The squares' areas add up to the cell's.
+  claim every depth: Size {
+    if @is_coarser_than(depth) { area_of(@squares, depth) == specks_in(0, depth) }
+  }
+
 pub fn Tiling.new(imagery: Moment) -> Tiling {
   Tiling { squares: Map.of_pairs([(List<Quarter>(), Square.new(imagery))]) }
 }
@@ -49,11 +54,47 @@ pub fn Tiling.split(edit self, quarters: List<Quarter>) {
       }
   }
 
+  spec before = @squares
+  prove every quarter: Quarter { not @squares.has(quarters + [quarter]) }
   parent = @squares.swap_remove(quarters) else panic("it's a current square")
+  prove every depth: Size {
+    area_of(@squares, depth) == area_of(before, depth) - specks_in(quarters.size, depth)
+  }
+
+  spec rest = @squares
   @squares[quarters + [:nw]] = parent
+  prove every depth: Size {
+    area_of(@squares, depth) == area_of(rest, depth) + specks_in(quarters.size + 1, depth)
+  }
+
   @squares[quarters + [:ne]] = parent
+  prove every depth: Size {
+    area_of(@squares, depth) == area_of(rest, depth) + 2 * specks_in(quarters.size + 1, depth)
+  }
+
   @squares[quarters + [:sw]] = parent
+  prove every depth: Size {
+    area_of(@squares, depth) == area_of(rest, depth) + 3 * specks_in(quarters.size + 1, depth)
+  }
+
   @squares[quarters + [:se]] = parent
+  prove every depth: Size {
+    area_of(@squares, depth) == area_of(rest, depth) + 4 * specks_in(quarters.size + 1, depth)
+  }
+
+  prove every depth: Size {
+    if @is_coarser_than(depth) { quarters.size + 1 < depth }
+  }
+
+  prove every depth: Size {
+    if @is_coarser_than(depth) { (old self).is_coarser_than(depth) }
+  }
+
+  prove every depth: Size {
+    if quarters.size < depth {
+      specks_in(quarters.size, depth) == 4 * specks_in(quarters.size + 1, depth)
+    }
+  }
 }
 
 // If the square was split while it was being mapped, all of its parts have been mapped.
@@ -115,4 +156,8 @@ pub spec fn specks_in(splits: Int, depth: Int) -> Int {
 
 pub spec fn Tiling.is_coarser_than(self, depth: Int) -> Bool {
   every quarters, _ in @squares { quarters.size < depth }
+}
+
+pub spec fn area_of(squares: Map<List<Quarter>, Square>, depth: Int) -> Int {
+  squares.entry_list().sum(square => specks_in(square.key.size, depth))
 }
