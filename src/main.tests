@@ -1,5 +1,6 @@
 // These tests run the real main on a simulated machine, with the files in example/.
 import server/scenarios { CommandResult, run_command, write_file }
+import ./model
 
 const setup: Str = embed "../example/setup.json"
 const log: Str = embed "../example/log.txt"
@@ -56,6 +57,19 @@ test "the example's squares" with scenarios {
     """
   with_tool(() => {
     expect run_command("squares setup log") == CommandResult { stdout, stderr: refusals }
+  })
+}
+
+test "the report on a long random log is the model's" with scenarios {
+  set_time_limit(120s)
+  sample = model.sample(u64(each(0..10)))
+  with_tool(() => {
+    write_file("setup", sample.setup)
+    run = run_command("report setup -", input: sample.log)
+    expect run.exit_code == 0
+    expect model.unaligned(run.stdout) == sample.report
+    expect run.stderr.lines().map(line => copy line.cut(':').0)
+      == sample.refused_lines.map(number => "line {number} refused")
   })
 }
 

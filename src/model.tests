@@ -1,5 +1,6 @@
 // Compares a Project with a slow model, which keeps every verdict and counts them again each time
 // that it's asked. The model knows squares only by their names, and calls none of the library.
+import json
 import random
 import ./fixtures { block, day, person, square_id }
 import ./project { Event, Project, Setup }
@@ -39,6 +40,7 @@ data Model {
   demoted_at: Map<Text, Int> = Map(),
   demotions: List<Text> = [],
   last_place: Map<Text, Text> = Map(),
+  log: List<(Step, Bool)> = [],  // Each step, and whether it was accepted.
 }
 
 fn is_inside(inner: Str, outer: Str) -> Bool { "{inner}.".starts_with("{outer}.") }
@@ -284,6 +286,21 @@ fn to_event(step: Step) -> Event {
   }
 }
 
+// The name is spelled in one of several ways.
+fn to_line(step: Step, number: Int) -> Text {
+  spellings: List<Text> = [step.who, step.who.upper_ascii(), "{step.who}\u{200b} # ok"]
+  who = spellings[number % spellings.size]
+  row = step.place[1..2]
+  match step.action {
+    :map => "mapped {step.place} by {who}"
+    :split => "split {step.place}"
+    :approve => "approved {step.place} by {who}"
+    :reject => "rejected {step.place} by {who}"
+    :photograph => "imagery {step.place} taken {day(step.taken)}"
+    :photograph_row => "imagery A{row}:C{row} taken {day(step.taken)}"
+  }
+}
+
 // Most steps name a current square. The others name its parent, a part of it, or ground outside.
 fn random_step(edit rng: random.Rng, model: Model, number: Int) -> Step {
   name = model.plots[rng.below(model.plots.size)].name
@@ -337,7 +354,7 @@ fn check_dealing(edit rng: random.Rng, real: Project, model: Model) {
     == model.deal(people, count)
 }
 
-fn unaligned(printed: Str) -> List<Text> {
+pub fn unaligned(printed: Str) -> List<Text> {
   printed.lines().map(line => line.words().list().join(" "))
 }
 
@@ -362,7 +379,9 @@ fn compare(seed: u64) -> Model {
 
   for number in 0..300 {
     step = random_step(edit rng, model, number)
-    expect (real.replay([to_event(step)]) == [none]) == model.follow(step)
+    is_accepted = model.follow(step)
+    model.log.push((step, is_accepted))
+    expect (real.replay([to_event(step)]) == [none]) == is_accepted
     expect real.squares().map(((id, square)) => "{id} {describe(square.status)}").sorted()
       == model.plots.map(plot => "{plot.name} {model.describe(plot)}").sorted()
     for name in names {
@@ -378,6 +397,24 @@ fn compare(seed: u64) -> Model {
   }
 
   model
+}
+
+// The files of one random project, and what the model says that the command should print.
+pub data Sample { setup: Text, log: Text, refused_lines: List<Int>, report: List<Text> }
+
+pub fn sample(seed: u64) -> Sample {
+  model = compare(seed)
+  Sample {
+    setup: """
+      \{"area": ["A1:B3"], "imagery_taken": "{day(0)}", "first_reviewers": ["Rex", "Sue", "Tom"],
+       "rules": {json.encode(model.rules)}}
+      """,
+    log: List.filled_by(model.log.size, at => to_line(model.log[at].0, at)).join("\n"),
+    refused_lines: List
+      .filled_by(model.log.size, at => at + 1)
+      .filter(line => not model.log[line - 1].1),
+    report: model.report(),
+  }
 }
 
 test "a project agrees with the model after every step of a long log" {
