@@ -27,6 +27,12 @@ expect_exit 0 "$PROGRAM" report setup.json - < log
 expect_text out 'trusted          50.00%'
 expect_text err 'line 2 refused: they mapped that square'
 
+# Not every system has this device, which is always full.
+if [ -c /dev/full ]; then
+  expect_exit 3 sh -c '"$PROGRAM" report setup.json log > /dev/full'
+  expect_text err 'output was lost'
+fi
+
 echo 'traced A1' >> log
 expect_exit 1 "$PROGRAM" report setup.json log
 expect_text err 'line 4: expected mapped'
