@@ -74,18 +74,30 @@ pub fn Project.new(setup: Setup) -> Project {
 
   var cells = Map<Cell, Tiling>()
   fresh = Tiling.new(setup.imagery_taken)
-  for block in setup.area {
+  for at, block in setup.area {
+    // Without this and the next, the proof of the area is slow, and a small edit can lose it.
+    invariant every cell: Cell {
+      cells.has(cell) == setup.area[..at].any(each => each.has(cell))
+    }
+
     invariant every _, tiling in cells { identical(tiling, fresh) }
 
-    for cell in block.cells() {
+    spec earlier = cells
+    added = block.cells()
+    for done, cell in added {
+      // It has the earlier blocks, and this one so far.
+      invariant every other: Cell {
+        cells.has(other) == (earlier.has(other) or added[..done].has(other))
+      }
+
       invariant every _, tiling in cells { identical(tiling, fresh) }
 
       cells[cell] = fresh
     }
   }
 
-  prove setup.area[0].has(setup.area[0].first)
-  prove cells.has(setup.area[0].first)
+  // This shows that there's at least one cell.
+  prove setup.area[0].has(setup.area[0].first) and cells.has(setup.area[0].first)
   Project { cells, roster: Roster.new(setup.rules, setup.first_reviewers) }
 }
 
