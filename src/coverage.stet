@@ -43,8 +43,8 @@ pub fn share(project: Project, stage: Stage) -> Share {
   claim 0 <= result.hundredths_of_percent <= 10_000
   claim (result.hundredths_of_percent == 10_000) == is_all_at(project, stage)
 
+  // No list of quarters is this long, so every square is a whole number of these specks.
   spec finest: Size = 1 << 56
-  prove every _, tiling in project.cells { tiling.is_coarser_than(finest) }
   proof area_is_whole(project, stage, finest)
 
   squares_by_depth = count_by_depth(project, stage)

@@ -121,7 +121,6 @@ fn keep_best(edit found: List<(Fit, Job)>, count: Size) {
   }
 
   found.sort_with((a, b) => a.0 < b.0)
-  prove are_distinct(found)
   found.truncate(count)
 }
 

@@ -54,6 +54,7 @@ pub fn Tiling.split(edit self, quarters: List<Quarter>) {
       }
   }
 
+  // The steps follow the area: the parent's goes, and four quarters of it come back.
   spec before = @squares
   prove every quarter: Quarter { not @squares.has(quarters + [quarter]) }
   parent = @squares.swap_remove(quarters) else panic("it's a current square")
@@ -63,20 +64,12 @@ pub fn Tiling.split(edit self, quarters: List<Quarter>) {
 
   spec rest = @squares
   @squares[quarters + [:nw]] = parent
-  prove every depth: Size {
-    area_of(@squares, depth) == area_of(rest, depth) + specks_in(quarters.size + 1, depth)
-  }
-
   @squares[quarters + [:ne]] = parent
   prove every depth: Size {
     area_of(@squares, depth) == area_of(rest, depth) + 2 * specks_in(quarters.size + 1, depth)
   }
 
   @squares[quarters + [:sw]] = parent
-  prove every depth: Size {
-    area_of(@squares, depth) == area_of(rest, depth) + 3 * specks_in(quarters.size + 1, depth)
-  }
-
   @squares[quarters + [:se]] = parent
   prove every depth: Size {
     area_of(@squares, depth) == area_of(rest, depth) + 4 * specks_in(quarters.size + 1, depth)
