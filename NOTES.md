@@ -24,6 +24,8 @@ SPEC.md is a short brief, so these were decided here. The owner may want another
 5. When a reviewer is demoted, none of their approvals is left standing.
 6. A line of the log that's refused changes nothing.
 7. Nobody is sent to a square for work that would be refused.
+8. The trusted figure counts just the squares whose approvals stand, and is never rounded up.
+9. Nobody is promoted or demoted except by another qualified reviewer's verdict.
 
 ## Other rules
 **Squares**
@@ -39,7 +41,8 @@ SPEC.md is a short brief, so these were decided here. The owner may want another
 **Imagery**
 - Imagery is newer if it was taken later than the newest that has covered the whole square. Older or
   equal imagery changes nothing, and so does the part of a block that's outside the area.
-- Imagery of part of a square outdates all of it, and does so again if the line is repeated.
+- Imagery of part of a square outdates all of it, and does so again if the line is repeated. Its
+  date isn't kept, even for a quarter that's split off later.
 - Outdated work costs its mapper and its reviewer nothing.
 - The command stops at imagery that's dated in the future. The library has no clock, so another
   caller has to check that.

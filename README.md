@@ -77,24 +77,60 @@ fn main() {
 ```
 
 ## What's proved
-These hold for every setup and every sequence of events.
-- Once someone's mapping is accepted, they can never approve that square or any part of it. A square
-  that's waiting for review can be approved by any qualified reviewer who isn't listed as its mapper.
-- The current squares cover the area with no gap or overlap, and the area never changes.
-- A square is approved only by someone who is qualified at that moment, or by inheriting its
-  parent's approval in a split. Working out who is qualified is only tested.
+These hold for every setup and every sequence of events. The proofs cover the library, from the
+events that it's given to the values that it returns, and not the reading or the printing.
+
+**Squares**
+- Once someone's mapping is accepted, they can never approve that square or any part of it. Telling
+  that two spellings of a name are the same person is only tested.
+- A square that's waiting for review can be approved or rejected by any qualified reviewer who isn't
+  listed as its mapper, and by nobody else. The only other way to an approval is to inherit it in a
+  split.
+- The current squares cover the area with no gap or overlap, and the area never changes. The list of
+  squares has each of them once.
 - Imagery that's newer than a square's own ends its approval, even if it covers only a part. The
-  square can't be approved until it's mapped again.
-- A demotion leaves the reviewer with no standing and no approvals. Deciding when to demote is only
-  tested.
+  square can't be approved until it's mapped again. Its date only comes from imagery of all of it,
+  but that the date does move forward is only tested.
+- An approval ends only if its square is mapped again, rejected or outdated, or its reviewer is
+  demoted. In a split, all four quarters keep it.
 - A refused event changes nothing.
-- The job that's chosen for a square is one that the project would accept from that volunteer.
-  Ranking and dealing the squares is only tested.
+
+**Standing**
+- At the start, just the first reviewers are qualified. After that, someone is qualified exactly if
+  they're a first reviewer who has never been demoted, or their counts meet the promotion rules.
+- Only a verdict changes those counts, and it changes them as NOTES.md says under Standing.
+- A reviewer is demoted exactly when an overturn takes them to the coordinator's limits. That leaves
+  them with no standing and no approvals, and takes back the credit that they gave.
+- Nobody gains standing unless another qualified reviewer approves their mapping, and nobody is
+  demoted unless another qualified reviewer rejects a square that they approved.
+
+**Coverage**
+- The trusted figure is the exact share of the area whose approvals stand, rounded down, at any
+  depth of splitting. It's 100% if every square is approved, and less otherwise. Its count of
+  squares is exact too.
+- The same holds for the other four rows. Which of those an unapproved square belongs in is only
+  tested.
+
+**Suggestions**
+- Each suggested job is one that its square needs, and that the project would accept from that
+  volunteer as it stands now. For a review, it would accept either verdict.
+- Everyone gets as many different squares as were asked for, or else all that they could work on.
+  Which squares come first, and sharing them out, is only tested.
+
+## What's checked at run time
+The proofs are about calls that return, and don't rule out a panic. The command refuses imagery
+that's dated in the future, and the library doesn't.
 
 ## What's only tested
-Standing, overturns and each square's status are compared with a slow, separate model after every
-step of 100 random logs, and the model checks the suggestions too. The coverage figures, reading
-names and files, and the printed tables have their own tests.
+A slow, separate model follows 100 fixed random logs, and more from generated seeds. After every
+step, it's compared on what was refused, each square's status, who may review, and the suggestions
+in their order. After every tenth, it's compared on the tables that `report` and `squares` print.
+Ten of the logs also go through the whole command as text.
+
+Each character that Unicode defines is tried at the end of a name, to see that a change of case or
+of normal form makes no second volunteer. Invisible characters are tried in other places too. Letters
+of different alphabets that look alike are still different (see NOTES.md). Reading the files, the
+reasons for refusals and the exit codes have their own tests.
 
 test/large.sh runs each command on 100,000 squares, 900 volunteers and 230,000 lines, where a report
 takes under 2 seconds and about 60 MB. Suggestions take time in proportion to volunteers times open
