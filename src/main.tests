@@ -100,6 +100,27 @@ test "a character that can't be seen doesn't let a reviewer approve their own wo
   })
 }
 
+test "a # that could be a name's or a comment's stops the report" with scenarios {
+  // Read as comments, these would all be one volunteer, with the credit to review C1.
+  numbered = """
+    mapped A1 by Volunteer #1
+    mapped B1 by Volunteer #2
+    mapped C1 by ann
+    approved A1 by rex
+    approved B1 by rex
+    approved C1 by Volunteer #3
+    """
+
+  // Read as a name, this would leave Rex free to approve his own square.
+  remark = "mapped A1 by rex# done\napproved A1 by rex"
+  stderr = "square-review: line 1: a # needs a space on both sides to start a comment, "
+    + "or on neither to be in a name\n"
+  with_tool(() => {
+    expect run_command("report setup -", input: each(numbered, remark))
+      == CommandResult { exit_code: 1, stderr }
+  })
+}
+
 test "a mistake in the setup is explained" with scenarios {
   with_tool(() => {
     write_file("setup", setup.replace(`"A1:D2", "A3:B3"`, ""))
