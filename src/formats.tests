@@ -19,6 +19,26 @@ test "a comment isn't part of the name, whatever space comes before it" {
   expect read_event("mapped B3 by rex{space}# done") == :mapped(square_id("B3"), person("rex"))
 }
 
+// A wrong guess either merges two people, or lets one of them approve their own work.
+test "what follows a # is plainly a comment or plainly the name, or else the line is refused" {
+  gaps = ["", "\u{200b}", " ", "\u{a0}", "\u{200b} \u{200b}"]
+  (before, after) = (each(gaps), each(gaps))
+  typed = "ann lee{before}{each("#", "##", "\u{ff03}", "\u{fe5f}")}{after}{each("2", "all done")}"
+  line = "{each("mapped", "approved", "rejected")} B3 by {typed}"
+  match (before.chars.any(char => char.is_space()), after.chars.any(char => char.is_space())) {
+    (true, true) => expect who_worked(line) == person("ann lee")
+    (false, false) => expect who_worked(line) == person(typed)
+    else => expect who_worked(line) fails Mistake
+  }
+}
+
+fn who_worked(line: Str) -> Volunteer? {
+  match try read_event(line) {
+    :mapped(_, who) | :approved(_, who) | :rejected(_, who) => who
+    :split(_) | :imagery(_, _) => none
+  }
+}
+
 test "each mistake in a line is named" {
   expect read_event([0xff]) fails :not_utf8
   expect read_event("traced B3 by ann") fails :unknown_event
