@@ -4,7 +4,7 @@ import time
 import unicode
 import ./grid { Region, SquareId }
 import ./project { Event, Setup }
-import ./volunteer { Volunteer }
+import ./volunteer { Volunteer, plain_spelling }
 
 pub table Mistake | message: Str {
   not_utf8        | "the line isn't UTF-8"
@@ -14,6 +14,7 @@ pub table Mistake | message: Str {
   bad_imagery     | "expected a square or a block and a time, as in: imagery A1:C4 taken 2023-02-21T09:00:00Z"
   bad_place       | "expected a place such as B3 or B3.nw.se"
   bad_name        | "the name is blank or has a control character"
+  unclear_hash    | "a # needs a space on both sides to start a comment, or on neither to be in a name"
   bad_time        | "expected a time such as 2023-02-21T09:00:00Z"
 }
 
@@ -25,13 +26,15 @@ pub fn read_setup(source: [u8]) -> Setup { json.decode_strict<Setup>(source) }
 pub fn read_event(line: [u8]) -> Event? {
   text = line.utf8() else fail Mistake.not_utf8
   var words = unicode.words(text)
-  if words.find_where(word => starts_comment(word)) is some(at) { words.truncate(at) }
+  comment = words.split_off(words.find_where(word => starts_comment(word)) else words.size)
 
   match words[..] {
     [] => none
-    ["mapped", place, "by", _, ..] => :mapped(read_square(place), read_name(words[3..]))
-    ["approved", place, "by", _, ..] => :approved(read_square(place), read_name(words[3..]))
-    ["rejected", place, "by", _, ..] => :rejected(read_square(place), read_name(words[3..]))
+    ["mapped", place, "by", _, ..] => :mapped(read_square(place), read_name(words[3..], comment))
+    ["approved", place, "by", _, ..] =>
+      :approved(read_square(place), read_name(words[3..], comment))
+    ["rejected", place, "by", _, ..] =>
+      :rejected(read_square(place), read_name(words[3..], comment))
     ["split", place] => :split(read_square(place))
     ["imagery", place, "taken", when] => :imagery(
       Region.read(place) else fail Mistake.bad_place,
@@ -44,12 +47,16 @@ pub fn read_event(line: [u8]) -> Event? {
   }
 }
 
-fn starts_comment(word: Str) -> Bool {
-  unicode.split_prefix_where(word, char => volunteer.is_invisible(char)).1.starts_with("#")
-}
+fn starts_comment(word: Str) -> Bool { plain_spelling(word).starts_with("#") }
 
 fn read_square(name: Str) -> SquareId { SquareId.read(name) else fail Mistake.bad_place }
 
-fn read_name(words: [Str]) -> Volunteer {
-  Volunteer.read(words.join(" ")) else fail Mistake.bad_name
+// "Team #2" and "rex #done" look alike, as do "C# team" and "rex# done". A wrong guess would merge
+// two people, or make a second volunteer whose work the first could approve.
+fn read_name(words: [Str], comment: [Str]) -> Volunteer {
+  who = Volunteer.read(words.join(" ")) else fail Mistake.bad_name
+  is_clear = not who.name.words().any(word => word.starts_with("#") or word.ends_with("#"))
+    and comment.first_items(1).all(mark => plain_spelling(mark).trim_chars("#").is_empty())
+  if not is_clear { fail Mistake.unclear_hash }
+  who
 }

@@ -4,6 +4,7 @@ import ./standing { Rules }
 expect read_event("mapped b3.NW by Ann  Lee") == :mapped(square_id("B3.nw"), person("ann lee"))
 expect read_event("approved B3 by rex # looks good") == :approved(square_id("B3"), person("rex"))
 expect read_event("\trejected B3 by rex#2") == :rejected(square_id("B3"), person("rex#2"))
+expect read_event("split B3 #dense") == :split(square_id("B3"))
 expect read_event("split B3") == :split(square_id("B3"))
 
 expect read_event("imagery A1:C4 taken 1970-01-03T02:00:00+02:00")

@@ -22,12 +22,12 @@ pub Volunteer is FromText {
 }
 
 // Pasted text often carries these, such as a zero-width space or a soft hyphen.
-pub fn is_invisible(char: Char) -> Bool {
+fn is_invisible(char: Char) -> Bool {
   unicode.is_default_ignorable(char) or unicode.category(char) is :format
 }
 
 // Removes the differences that `name_key` keeps, but that a keyboard or a paste can make in a name.
-fn plain_spelling(typed: Str) -> Text {
+pub fn plain_spelling(typed: Str) -> Text {
   if typed.is_ascii() { return typed }
 
   visible = unicode.split_where(typed, char => is_invisible(char)).join("")
