@@ -139,6 +139,15 @@ test "a line that can't be read stops the report" with scenarios {
   })
 }
 
+test "a log whose lines end in a lone CR stops the report" with scenarios {
+  with_tool(() => {
+    expect run_command("report setup -", input: log.replace("\n", "\r")) == CommandResult {
+      exit_code: 1,
+      stderr: "square-review: line 1: there's a line break that isn't LF or CR LF\n",
+    }
+  })
+}
+
 test "imagery from the future stops the report" with scenarios {
   with_tool(() => {
     expect run_command("report setup -", input: "imagery A1 taken 2203-02-21T09:00:00Z")
