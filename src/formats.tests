@@ -40,6 +40,25 @@ fn who_worked(line: Str) -> Volunteer? {
   }
 }
 
+const line_breaks: List<Text> = ["\r", "\n", "\u{b}", "\u{c}", "\u{85}", "\u{2028}", "\u{2029}"]
+
+const lines: List<Text> = [
+  "# Tuesday",
+  "mapped B3 by ann",
+  "approved B3 by rex # ok",
+  "split B3 # dense",
+  "imagery B3 taken 2023-02-21T09:00:00Z",
+]
+
+test "two lines are never read as one, whatever breaks them" {
+  expect read_event(each(lines) + each(line_breaks) + each(lines)) fails Mistake
+}
+
+test "a line break with nothing on one side of it does no harm" {
+  (line, stray) = (each(lines), each(line_breaks))
+  expect read_event(each("{stray}{line}", "{line}{stray} ")) == read_event(line)
+}
+
 test "each mistake in a line is named" {
   expect read_event([0xff]) fails :not_utf8
   expect read_event("traced B3 by ann") fails :unknown_event
