@@ -42,9 +42,10 @@ command line or a file that can't be read, and 3 if output was lost.
 | `rules.overturns_to_demote` | A reviewer is demoted once this many of their approvals are overturned, |
 | `rules.max_overturned_percent` | if that's more than this share of the approvals that they gave (0 by default) |
 
-**The log** has one event on each line, oldest first, and `-` reads it from standard input. A
-square's quarters are nw, ne, sw and se. Imagery covers a square or a block. A `#` starts a comment.
-After a name it needs a space on both sides, and inside a name on neither, as in `Team#2`.
+**The log** has one event on each line, oldest first, and `-` reads it from standard input. Lines
+end in LF or CR LF. A square's quarters are nw, ne, sw and se. Imagery covers a square or a block.
+A `#` starts a comment. After a name it needs a space on both sides, and inside a name on neither,
+as in `Team#2`.
 
     mapped B2 by Ann Lee
     split B2

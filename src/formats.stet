@@ -8,6 +8,7 @@ import ./volunteer { Volunteer, plain_spelling }
 
 pub table Mistake | message: Str {
   not_utf8        | "the line isn't UTF-8"
+  stray_break     | "there's a line break that isn't LF or CR LF"
   unknown_event   | "expected mapped, split, approved, rejected or imagery"
   bad_work        | "expected a square and who worked on it, as in: mapped B3 by ann"
   bad_split       | "expected one square, as in: split B3"
@@ -25,6 +26,10 @@ pub fn read_setup(source: [u8]) -> Setup { json.decode_strict<Setup>(source) }
 // begins with # starts a comment, so that a remark after a name doesn't make a new volunteer.
 pub fn read_event(line: [u8]) -> Event? {
   text = line.utf8() else fail Mistake.not_utf8
+
+  // Taken for a space, it would hide the next event in a name or a comment.
+  if unicode.trim(text).chars.any(char => is_line_break(char)) { fail Mistake.stray_break }
+
   var words = unicode.words(text)
   comment = words.split_off(words.find_where(word => starts_comment(word)) else words.size)
 
@@ -46,6 +51,8 @@ pub fn read_event(line: [u8]) -> Event? {
     else => fail Mistake.unknown_event
   }
 }
+
+fn is_line_break(char: Char) -> Bool { char is '\n'..='\r' | '\u{85}' | '\u{2028}' | '\u{2029}' }
 
 fn starts_comment(word: Str) -> Bool { plain_spelling(word).starts_with("#") }
 
