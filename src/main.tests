@@ -90,6 +90,12 @@ test "a finished project has nothing to offer" with scenarios {
   })
 }
 
+test "asking for no squares doesn't say that the work is done" with scenarios {
+  with_tool(() => {
+    expect run_command("next setup - ann -n 0") == CommandResult { stdout: "ann  -\n" }
+  })
+}
+
 test "a character that can't be seen doesn't let a reviewer approve their own work" with scenarios {
   unseen = each("\u{200b}", "\u{ad}", "\u{2060}", "\u{feff}")
   with_tool(() => {
