@@ -354,6 +354,15 @@ fn check_dealing(edit rng: random.Rng, real: Project, model: Model) {
     == model.deal(people, count)
 }
 
+// However many squares are asked for, nobody who has work is told that they have none.
+fn check_idleness(real: Project, model: Model, count: Size) {
+  for line in unaligned(reports.next_table(real, names.map(name => person(name)), count)) {
+    if line.strip_suffix(" nothing to do") is some(who) {
+      expect model.deal([copy who], 1)[0].is_empty()
+    }
+  }
+}
+
 pub fn unaligned(printed: Str) -> List<Text> {
   printed.lines().map(line => line.words().list().join(" "))
 }
@@ -391,6 +400,7 @@ fn compare(seed: u64) -> Model {
     check_dealing(edit dealer, real, model)
     if number % 10 == 0 {
       check_suggestions(real, model)
+      check_idleness(real, model, dealer.below(6))
       expect unaligned(reports.overview(real, 3)) == model.report()
       expect unaligned(reports.square_table(real)) == model.listing()
     }
