@@ -35,7 +35,7 @@ fn volunteer_table(project: Project, count: Size) -> Text {
       "{record.rejections}",
       "{record.overturned.size} of {record.approvals_given}",
       "{record.demotions}",
-      describe_tasks(plan),
+      describe_tasks(plan, count),
     ])
   }
 
@@ -64,10 +64,11 @@ pub fn square_table(project: Project) -> Text {
 // Deals the work among just these people, who needn't be in the log yet.
 pub fn next_table(project: Project, volunteers: [Volunteer], count: Size) -> Text {
   plans = suggestions.suggest(project, Set.of(volunteers).keys(), count)
-  unicode.format_table(plans.map(plan => [plan.volunteer.name, describe_tasks(plan)]), [])
+  unicode.format_table(plans.map(plan => [plan.volunteer.name, describe_tasks(plan, count)]), [])
 }
 
-fn describe_tasks(plan: Plan) -> Text {
+fn describe_tasks(plan: Plan, count: Size) -> Text {
+  if count == 0 { return "-" }
   if plan.tasks.is_empty() { return "nothing to do" }
   plan.tasks.map(task => "{task.job.name} {task.square}").join(", ")
 }
