@@ -119,6 +119,17 @@ test "newer imagery ends an approval until the square is mapped again, and nobod
   expect project.trusted() == "A1 B1"
 }
 
+test "pictures of a quarter that are no newer than its own leave an approval alone" {
+  var project = new_project()
+  quarter = Region.square(square_id("A1.nw"))
+  project.apply(:imagery(quarter, day(9)))
+  project.splits("A1")
+  project.maps("ann", "A1.nw")
+  project.approves("rex", "A1.nw")
+  project.apply(:imagery(each(quarter, Region.block(block("A1:D1"))), day(each(7, 9))))
+  expect project.trusted() == "A1.nw"
+}
+
 test "a replay goes on past a refusal" {
   var project = new_project()
   split = Event.split(square_id("A1"))
