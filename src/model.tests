@@ -16,13 +16,7 @@ const corners: List<Text> = ["nw", "ne", "sw", "se"]
 type Action = map | split | approve | reject | photograph | photograph_row
 data Step { action: Action, place: Text, who: Text, taken: u8 }
 
-data Plot {
-  name: Text,
-  state: Text = "unmapped",
-  author: Text = "",
-  approved_at: Int = 0,
-  imagery: u8 = 0,
-}
+data Plot { name: Text, state: Text = "unmapped", author: Text = "", approved_at: Int = 0 }
 
 data Verdict {
   at: Int,
@@ -36,6 +30,7 @@ data Model {
   rules: Rules,
   plots: List<Plot>,
   mappings: List<Step> = [],
+  photos: List<(Text, u8)> = [],
   verdicts: List<Verdict> = [],
   demoted_at: Map<Text, Int> = Map(),
   demotions: List<Text> = [],
@@ -117,14 +112,24 @@ fn Model.follow(edit self, step: Step) -> Bool {
   }
 }
 
-fn Model.photograph(edit self, place: Str, taken: u8) -> Bool {
-  for edit plot in @plots {
-    if taken <= plot.imagery { continue }
-    is_touched = is_inside(plot.name, place) or is_inside(place, plot.name)
-    if is_touched and plot.state != "unmapped" { plot.state = "outdated" }
-    if is_inside(plot.name, place) { plot.imagery = taken }
+// The day of the pictures on whichever spot of this place has the oldest.
+fn Model.date_of(self, place: Str) -> u8 {
+  if @photos.any(((shown, _)) => shown.starts_with("{place}.")) {
+    return corners.map(corner => @date_of("{place}.{corner}")).min() else panic("there are four")
   }
 
+  @photos.filter(((shown, _)) => is_inside(place, shown)).map(((_, taken)) => taken).max() else 0
+}
+
+fn Model.photograph(edit self, place: Str, taken: u8) -> Bool {
+  for at in 0..@plots.size {
+    plot = @plots[at]
+    is_newer = (is_inside(plot.name, place) and taken > @date_of(plot.name))
+      or (is_inside(place, plot.name) and taken > @date_of(place))
+    if is_newer and plot.state != "unmapped" { @plots[at].state = "outdated" }
+  }
+
+  @photos.push((copy place, taken))
   not place.starts_with("C")
 }
 
@@ -250,7 +255,7 @@ fn Model.listing(self) -> List<Text> {
     mappers =
       Set.of(@mappings.filter(each => is_inside(plot.name, each.place)).map(each => each.who))
     mapped_by: Text = if mappers.is_empty() { "-" } else { mappers.keys().join(", ") }
-    lines.push("{plot.name} {titles[plot.state]} {day(plot.imagery)} {reviewer} {mapped_by}")
+    lines.push("{plot.name} {titles[plot.state]} {day(@date_of(plot.name))} {reviewer} {mapped_by}")
   }
 
   lines

@@ -1,3 +1,4 @@
+import random
 import ./fixtures { block, day, person, square_id }
 
 // Two approvals promote, and two overturns demote. The area is A1 to D1, and A2.
@@ -128,6 +129,45 @@ test "pictures of a quarter that are no newer than its own leave an approval alo
   project.approves("rex", "A1.nw")
   project.apply(:imagery(each(quarter, Region.block(block("A1:D1"))), day(each(7, 9))))
   expect project.trusted() == "A1.nw"
+}
+
+// A1 and its parts, down to those that are this many splits deep.
+fn parts_of_a1(splits: Int) -> List<Text> {
+  var names: List<Text> = ["A1"]
+  for _ in 0..splits {
+    names = ["A1"] + names.flat_map(name => Quarter.all.map(quarter => "{name}.{quarter.name}"))
+  }
+
+  names
+}
+
+// The model keeps a date for each of A1's 64 specks, and knows nothing of how A1 is split.
+test "imagery ends an approval exactly if some spot of the square had only older pictures" {
+  set_time_limit(120s)
+  var rng = random.new(u64(each(0..40))), project = new_project()
+  specks = parts_of_a1(3).filter(name => name.count(".") == 3)
+  var dates = Map.of(specks, speck => (speck, day(5)))
+  for number in 0..60 {
+    places = parts_of_a1(rng.below(4))
+    place = places[rng.below(places.size)]
+    if rng.below(4) == 0 and place.count(".") < 3 { _ = project.replay([:split(square_id(place))]) }
+
+    squares = project.squares().map(((id, _)) => "{id}").filter(name => name.starts_with("A1"))
+    project.maps("ann", "A1")
+    project.approves("rex", squares.join(" "))
+
+    taken = day(u8(4 + number / 15 + rng.below(4)))
+    renewed = specks.filter(speck => speck.starts_with(place) and dates[speck] < taken)
+    for speck in renewed { dates[speck] = taken }
+    project.apply(:imagery(:square(square_id(place)), taken))
+
+    expect project.trusted()
+      == squares.filter(name => not renewed.any(speck => speck.starts_with(name))).join(" ")
+    for name in squares {
+      expect project.square(square_id(name))?.imagery
+        == specks.filter(speck => speck.starts_with(name)).map(speck => dates[speck]).min()
+    }
+  }
 }
 
 test "a replay goes on past a refusal" {
