@@ -39,10 +39,10 @@ SPEC.md is a short brief, so these were decided here. The owner may want another
 - A rejected or outdated square has to be mapped again before it's reviewed. A reopened one doesn't.
 
 **Imagery**
-- Imagery is newer if it was taken later than the newest that has covered the whole square. Older or
-  equal imagery changes nothing, and so does the part of a block that's outside the area.
-- Imagery of part of a square outdates all of it, and does so again if the line is repeated. Its
-  date isn't kept, even for a quarter that's split off later.
+- Imagery is newer if, on some spot that it shows, it was taken later than all the pictures so far.
+  Older or equal imagery changes nothing, and so does the part of a block that's outside the area.
+- Newer imagery of part of a square outdates all of it, and splitting it afterward doesn't undo that.
+- The date that's printed for a square is that of the spot whose newest pictures are oldest.
 - Outdated work costs its mapper and its reviewer nothing.
 - The command stops at imagery that's dated in the future. The library has no clock, so another
   caller has to check that.

@@ -60,8 +60,12 @@ pub fn Project.new(setup: Setup) -> Project {
   }
 
   claim every id: SquareId {
-    if result.square(id) is some(square) {
-      square.status is :unmapped and square.imagery == setup.imagery_taken
+    if result.square(id) is some(square) { square.status is :unmapped }
+  }
+
+  claim every id: SquareId {
+    every date: Moment {
+      result.has_imagery(id, date) == (result.cells.has(id.cell) and date <= setup.imagery_taken)
     }
   }
 
@@ -104,6 +108,15 @@ pub fn Project.new(setup: Setup) -> Project {
 // Returns none unless it's a current square.
 pub fn Project.square(self, id: SquareId) -> read Square? {
   (try @cells.get(id.cell)).squares.get(id.quarters)
+}
+
+// Every spot of this ground has pictures from this time or later. It needn't be a current square.
+pub fn Project.imagery_of(self, id: SquareId) -> Moment? {
+  claim every date: Moment {
+    @has_imagery(id, date) == (result is some(taken) and date <= taken)
+  }
+
+  (try @cells.get(id.cell)).imagery.date_of(id.quarters)
 }
 
 // Says why `apply` would refuse this event, or returns none if it would accept it.
@@ -192,7 +205,7 @@ pub fn Project.apply(edit self, event: Event) {
   claim every id: SquareId {
     if before.square(id) is some(was) and was.status is :approved(_) {
       @square(id)?.status == was.status
-        or ends_work(event, id, was)
+        or ends_work(before, event, id)
         or is_reopened(before, id, self)
     }
   }
@@ -206,9 +219,8 @@ pub fn Project.apply(edit self, event: Event) {
   // Newer imagery ends the work on every square that it touches, and only mapping brings it back.
   claim every id: SquareId {
     if event is :imagery(region, taken)
-        and shares_ground(region, id)
-        and before.square(id) is some(was)
-        and taken > was.imagery {
+        and before.square(id) is not none
+        and before.is_newer(region, taken, id) {
       @square(id) is some(now) and not is_traced(now)
     }
   }
@@ -220,11 +232,27 @@ pub fn Project.apply(edit self, event: Event) {
     }
   }
 
-  // A square's date only comes from imagery of all of it, so nothing newer is taken for old.
+  // No picture is forgotten, so nothing old is taken for newer.
   claim every id: SquareId {
-    if @square(id) is some(now) {
-      (before.square_or_parent(id) is some(was) and was.imagery == now.imagery)
-        or (event is :imagery(region, taken) and covers(region, id) and now.imagery == taken)
+    every date: Moment {
+      if before.has_imagery(id, date)
+          or (event is :imagery(region, taken)
+            and before.cells.has(id.cell)
+            and covers(region, id)
+            and date <= taken) {
+        @has_imagery(id, date)
+      }
+    }
+  }
+
+  // A date only comes from pictures of that ground, so nothing newer is taken for old. Ground
+  // that's shown in part is as old as its oldest quarter, by Tiling's claims.
+  claim every id: SquareId {
+    every date: Moment {
+      if @has_imagery(id, date) and not before.has_imagery(id, date) {
+        event is :imagery(region, taken)
+          and if covers(region, id) { date <= taken } else { shares_ground(region, id) }
+      }
     }
   }
 
@@ -268,21 +296,11 @@ pub fn Project.apply(edit self, event: Event) {
 }
 
 fn Project.cover_block(edit self, block: Block, taken: Moment) {
-  claim every id: SquareId {
-    @square(id) == (old self).square(id).map(was => {
-      if block.has(id.cell) { was.with_imagery(taken, covers_all: true) } else { was }
-    })
-  }
+  claim every id: SquareId { @follows_cover(old self, id, taken, block.has(id.cell)) }
 
   for cell, edit tiling in @cells {
     invariant every id: SquareId {
-      @square(id) == (old self).square(id).map(was => {
-        if block.has(id.cell) and not _rest.has(id.cell) {
-          was.with_imagery(taken, covers_all: true)
-        } else {
-          was
-        }
-      })
+      @follows_cover(old self, id, taken, block.has(id.cell) and not _rest.has(id.cell))
     }
 
     if block.has(cell) { tiling.add_imagery([], taken) }
@@ -307,7 +325,6 @@ fn Project.reject(edit self, id: SquareId, reviewer: Volunteer) {
     if @square(other) is some(now) {
       (old self).square(other) is some(was)
         and now.mappers == was.mappers
-        and now.imagery == was.imagery
         and (now.status == was.status
           or (is_traced(was) and now.status is :mapped(_) | :rejected(_)))
     }
@@ -451,16 +468,44 @@ spec fn shares_ground(region: Region, id: SquareId) -> Bool {
   covers(region, id) or (region is :square(part) and is_within(part, id))
 }
 
+// Whether all of this ground has pictures from that date or later.
+spec fn Project.has_imagery(self, id: SquareId, date: Moment) -> Bool {
+  @cells.get(id.cell) is some(tiling) and tiling.imagery.covers(id.quarters, date)
+}
+
+// Whether a picture shows some of this square, and is newer there than the pictures so far.
+spec fn Project.is_newer(self, region: Region, taken: Moment, id: SquareId) -> Bool {
+  (covers(region, id) and not @has_imagery(id, taken))
+    or (region is :square(part) and is_within(part, id) and not @has_imagery(part, taken))
+}
+
+// What a picture of whole cells leaves of this ground, which it may or may not show.
+spec fn Project.follows_cover(
+  self,
+  before: Project,
+  id: SquareId,
+  taken: Moment,
+  is_shown: Bool,
+) -> Bool {
+  is_outdated = is_shown and not before.has_imagery(id, taken)
+  @square(id) == before.square(id).map(was => if is_outdated { was.outdated() } else { was })
+    and every date: Moment {
+      @has_imagery(id, date)
+        == (before.has_imagery(id, date)
+          or (is_shown and before.cells.has(id.cell) and date <= taken))
+    }
+}
+
 // Whether the square has work that's trusted, or that an approval could make trusted.
 spec fn is_traced(square: Square) -> Bool { square.status is :mapped(_) | :approved(_) }
 
 // Whether the event maps this square again, splits it, rejects it or outdates it.
-spec fn ends_work(event: Event, id: SquareId, square: Square) -> Bool {
+spec fn ends_work(before: Project, event: Event, id: SquareId) -> Bool {
   match event {
     :mapped(ground, _) => is_within(id, ground)
     :split(named) | :rejected(named, _) => named == id
     :approved(_, _) => false
-    :imagery(region, taken) => shares_ground(region, id) and taken > square.imagery
+    :imagery(region, taken) => before.is_newer(region, taken, id)
   }
 }
 

@@ -164,7 +164,7 @@ test "imagery ends an approval exactly if some spot of the square had only older
     expect project.trusted()
       == squares.filter(name => not renewed.any(speck => speck.starts_with(name))).join(" ")
     for name in squares {
-      expect project.square(square_id(name))?.imagery
+      expect project.imagery_of(square_id(name))
         == specks.filter(speck => speck.starts_with(name)).map(speck => dates[speck]).min()
     }
   }

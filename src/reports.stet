@@ -48,7 +48,7 @@ pub fn square_table(project: Project) -> Text {
     rows.push([
       "{id}",
       coverage.stage_of(square.status).title,
-      "{square.imagery}",
+      "{project.imagery_of(id) else panic("a current square is in the area")}",
       if square.status is :approved(approval) { approval.reviewer.name } else { "-" },
       if square.mappers.is_empty() {
         "-"

@@ -18,15 +18,12 @@ pub type Square {
   // Everyone who has ever mapped it, or a square that it was split from. Newer imagery doesn't
   // clear this, since their tracing is still on the map.
   pub readonly mappers: List<Volunteer>,
-
-  // When the newest imagery that covers all of it was taken.
-  pub readonly imagery: Moment,
 }
   claim if @status is :approved(approval) { not @mappers.has(approval.reviewer) }
   claim if @status is :approved(approval) { @mappers.has(approval.mapper) }
   claim if @status is :mapped(mapper) { @mappers.has(mapper) }
 
-pub fn Square.new(imagery: Moment) -> Square { Square { status: :unmapped, mappers: [], imagery } }
+pub fn Square.new() -> Square { Square { status: :unmapped, mappers: [] } }
 
 // Mapping is a fact, so no status refuses it. If it did, the second of two people who traced a
 // square at once would be free to approve it. An approval doesn't cover tracing that came after it.
@@ -62,15 +59,11 @@ pub fn Square.reopen(edit self, reviewer: Volunteer) {
   }
 }
 
-// Imagery of only a part outdates the work too. It doesn't change the square's date, so that the
-// same pictures of the other parts are still seen to be newer when they arrive.
-pub fn Square.add_imagery(edit self, taken: Moment, covers_all: Bool) {
-  if taken <= @imagery { return }
+pub fn Square.outdate(edit self) {
   if @status is not :unmapped { @status = :outdated }
-  if covers_all { @imagery = taken }
 }
 
-// What `reopen` and `add_imagery` leave, for claims about many squares at once.
+// What `reopen` and `outdate` leave, for claims about many squares at once.
 pub spec fn Square.reopened(self, reviewer: Volunteer) -> Square {
   if @status is :approved(approval) and approval.reviewer == reviewer {
     Square { ..self, status: :mapped(approval.mapper) }
@@ -79,11 +72,6 @@ pub spec fn Square.reopened(self, reviewer: Volunteer) -> Square {
   }
 }
 
-pub spec fn Square.with_imagery(self, taken: Moment, covers_all: Bool) -> Square {
-  if taken <= @imagery { return self }
-  Square {
-    status: if @status is :unmapped { :unmapped } else { :outdated },
-    mappers: @mappers,
-    imagery: if covers_all { taken } else { @imagery },
-  }
+pub spec fn Square.outdated(self) -> Square {
+  if @status is :unmapped { self } else { Square { ..self, status: :outdated } }
 }

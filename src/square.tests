@@ -1,7 +1,7 @@
-import ./fixtures { day, person }
+import ./fixtures { person }
 
 fn approved_square() -> Square {
-  var square = Square.new(day(5))
+  var square = Square.new()
   square.map(person("ann"))
   square.approve(Approval { number: 1, reviewer: person("rex"), mapper: person("ann") })
   square
@@ -28,22 +28,14 @@ test "only the given reviewer's approval is reopened" {
   expect square.status == :mapped(person("ann"))
 }
 
-test "imagery that's no newer changes nothing" {
+test "outdating the work keeps its mappers" {
   var square = approved_square()
-  square.add_imagery(day(each(4, 5)), covers_all: each(true, false))
-  expect square == approved_square()
-}
-
-test "newer imagery outdates the work, and only a whole picture sets the date" {
-  var square = approved_square()
-  square.add_imagery(day(7), covers_all: false)
-  expect square.status == :outdated and square.imagery == day(5)
-  square.add_imagery(day(6), covers_all: true)
-  expect square.imagery == day(6) and square.mappers == [person("ann")]
+  square.outdate()
+  expect square.status == :outdated and square.mappers == [person("ann")]
 }
 
 test "a square that nobody has mapped has no work to outdate" {
-  var square = Square.new(day(5))
-  square.add_imagery(day(6), covers_all: true)
-  expect square == Square.new(day(6))
+  var square = Square.new()
+  square.outdate()
+  expect square == Square.new()
 }

@@ -1,5 +1,6 @@
 // The current squares of one cell of the grid. Each is known by the quarters that lead to it.
 import ./grid { Quarter }
+import ./imagery { Imagery }
 import ./square { Square }
 import ./volunteer { Volunteer }
 
@@ -8,7 +9,7 @@ pub fn overlaps(one: [Quarter], other: [Quarter]) -> Bool {
   one.starts_with(other) or other.starts_with(one)
 }
 
-pub type Tiling { pub readonly squares: Map<List<Quarter>, Square> }
+pub type Tiling { pub readonly squares: Map<List<Quarter>, Square>, pub readonly imagery: Imagery }
   // No ground is in two squares.
   claim every one, _ in @squares {
     every other, _ in @squares { one == other or not overlaps(one, other) }
@@ -24,8 +25,10 @@ pub type Tiling { pub readonly squares: Map<List<Quarter>, Square> }
     if @is_coarser_than(depth) { area_of(@squares, depth) == specks_in(0, depth) }
   }
 
-pub fn Tiling.new(imagery: Moment) -> Tiling {
-  Tiling { squares: Map.of_pairs([(List<Quarter>(), Square.new(imagery))]) }
+  claim @imagery.is_complete()
+
+pub fn Tiling.new(taken: Moment) -> Tiling {
+  Tiling { squares: Map.of_pairs([(List<Quarter>(), Square.new())]), imagery: Imagery.new(taken) }
 }
 
 // Whether this is a current square, or one that has been split.
@@ -40,7 +43,7 @@ pub fn Tiling.change(edit self, quarters: [Quarter], change: fn(edit Square)) {
   change(edit @squares[quarters])
 }
 
-// Each quarter inherits the square's status, mappers and imagery.
+// Each quarter inherits the square's status and mappers.
 pub fn Tiling.split(edit self, quarters: List<Quarter>) {
   require @squares.has(quarters)
   claim every other: List<Quarter> {
@@ -97,7 +100,6 @@ pub fn Tiling.map(edit self, quarters: [Quarter], mapper: Volunteer) {
     was = (old @squares)[current]
     if current.starts_with(quarters) {
       now.status == :mapped(mapper)
-        and now.imagery == was.imagery
         and now.mappers.has(mapper)
         and was.mappers.all(each => now.mappers.has(each))
     } else {
@@ -112,23 +114,23 @@ pub fn Tiling.map(edit self, quarters: [Quarter], mapper: Volunteer) {
   }
 }
 
-// The imagery may cover several squares, or only a part of one.
+// The imagery may cover several squares, or only a part of one. If it's newer on any spot of a
+// square, it outdates all of that square.
 pub fn Tiling.add_imagery(edit self, quarters: [Quarter], taken: Moment) {
+  claim @imagery.follows_picture(old @imagery, quarters, taken)
   claim every current: List<Quarter> {
     @squares.get(current) == (old @squares).get(current).map(was => {
-      if overlaps(current, quarters) {
-        was.with_imagery(taken, current.starts_with(quarters))
-      } else {
-        was
-      }
+      if (old self).is_newer(quarters, taken, current) { was.outdated() } else { was }
     })
   }
 
   for current, edit square in @squares {
-    if overlaps(current, quarters) {
-      square.add_imagery(taken, covers_all: current.starts_with(quarters))
-    }
+    if not overlaps(current, quarters) { continue }
+    common = if current.size > quarters.size { current[..] } else { quarters }
+    if taken > @imagery.date_of(common) { square.outdate() }
   }
+
+  @imagery.add(quarters, taken)
 }
 
 pub fn Tiling.reopen(edit self, reviewer: Volunteer) {
@@ -137,6 +139,12 @@ pub fn Tiling.reopen(edit self, reviewer: Volunteer) {
   }
 
   for _, edit square in @squares { square.reopen(reviewer) }
+}
+
+// Whether a picture shows some of this ground, and is newer there than the pictures so far.
+pub spec fn Tiling.is_newer(self, shown: [Quarter], taken: Moment, ground: [Quarter]) -> Bool {
+  (shown.is_prefix_of(ground) and not @imagery.covers(ground, taken))
+    or (ground.is_prefix_of(shown) and not @imagery.covers(shown, taken))
 }
 
 // Areas are measured in specks. A speck is what's left of a cell after `depth` splits, and this is

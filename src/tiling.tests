@@ -38,6 +38,6 @@ test "imagery outdates each square that it touches, even in part" {
   tiling.add_imagery([:se, :se], day(2))
   for quarters, square in tiling.squares {
     expect (square.status is :outdated) == (quarters[0] is :nw | :se)
-    expect square.imagery == if quarters[0] is :nw { day(2) } else { day(1) }
+    expect tiling.imagery.date_of(quarters) == if quarters[0] is :nw { day(2) } else { day(1) }
   }
 }
