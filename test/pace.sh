@@ -21,3 +21,29 @@ awk 'BEGIN {
   }
 }' | expect_outdated A1:B250000 125000
 test ! -s err
+
+# Every other kind of line, on as many cells. The last two of each row are refused.
+awk 'BEGIN {
+  for (row = 1; row <= 125000; row++) {
+    print "mapped A" row " by ann\napproved A" row " by rex\nrejected A" row " by rex"
+    print "split B" row "\nimagery A" row " taken 2023-02-21T09:00:00Z"
+    print "imagery E" row ":F" row " taken 2023-02-21T09:00:00Z\nmapped A" row ".nw by ann"
+  }
+}' | expect_outdated A1:D125000 125000
+test "$(wc -l < err)" -eq 250000
+
+# One cell is split into 262,144 squares. Lines name a square, its parent, and a part of it.
+awk 'function visit(name, splits) {
+  if (splits == 9) return
+  print "split " name
+  visit(name ".nw", splits + 1); visit(name ".ne", splits + 1)
+  visit(name ".sw", splits + 1); visit(name ".se", splits + 1)
+  if (splits < 8) return
+  print "mapped " name " by ann\napproved " name ".nw by rex\nrejected " name ".ne by rex"
+  print "imagery " name ".se.se taken 2023-02-21T09:00:00Z"
+  print "imagery " name ".sw taken 2023-02-21T09:00:00Z"
+  print "imagery " name " taken 2023-02-21T09:00:00Z"
+  print "mapped " name ".nw.nw by ann"
+}
+BEGIN { visit("A1", 0) }' | expect_outdated A1 262144
+test "$(wc -l < err)" -eq 65536
