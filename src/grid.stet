@@ -25,6 +25,11 @@ pub fn Block.has(self, cell: Cell) -> Bool {
   @first.column <= cell.column <= @last.column and @first.row <= cell.row <= @last.row
 }
 
+// It divides, since the count of a huge block's cells wouldn't fit in an Int.
+pub fn Block.has_at_most(self, cells: Size) -> Bool {
+  @last.column - @first.column + 1 <= cells / (@last.row - @first.row + 1)
+}
+
 // Lists the cells row by row.
 pub fn Block.cells(self) -> List<Cell> {
   claim every cell: Cell { result.has(cell) == @has(cell) }

@@ -152,7 +152,18 @@ fn Project.review_refusal(self, id: SquareId, reviewer: Volunteer) -> Refusal? {
 fn Project.touches(self, region: Region) -> Bool {
   match region {
     :square(id) => @cells.has(id.cell)
-    :block(block) => @cells.any((cell, _) => block.has(cell))
+    :block(block) => not @cells_in(block).is_empty()
+  }
+}
+
+// Either the block or the area may be far larger than the other, so this searches the smaller.
+fn Project.cells_in(self, block: Block) -> List<Cell> {
+  claim every cell: Cell { result.has(cell) == (@cells.has(cell) and block.has(cell)) }
+
+  if block.has_at_most(@cells.size) {
+    block.cells().filter(cell => @cells.has(cell))
+  } else {
+    @cells.keys().filter(cell => block.has(cell))
   }
 }
 
@@ -298,12 +309,13 @@ pub fn Project.apply(edit self, event: Event) {
 fn Project.cover_block(edit self, block: Block, taken: Moment) {
   claim every id: SquareId { @follows_cover(old self, id, taken, block.has(id.cell)) }
 
-  for cell, edit tiling in @cells {
+  shown = @cells_in(block)
+  for at, cell in shown {
     invariant every id: SquareId {
-      @follows_cover(old self, id, taken, block.has(id.cell) and not _rest.has(id.cell))
+      @follows_cover(old self, id, taken, shown[..at].has(id.cell))
     }
 
-    if block.has(cell) { tiling.add_imagery([], taken) }
+    @cells[cell].add_imagery([], taken)
   }
 }
 

@@ -120,6 +120,15 @@ test "newer imagery ends an approval until the square is mapped again, and nobod
   expect project.trusted() == "A1 B1"
 }
 
+test "a block outdates just its own cells, whether it's smaller than the area or vast" {
+  var project = new_project()
+  project.maps("ann", "A1 B1 C1 A2")
+  project.approves("rex", "A1 B1 C1 A2")
+  place = each("B1:C1", "B1:C2", "B1:ZZZZZZZZZZZZZ9223372036854775807")
+  project.apply(:imagery(:block(block(place)), day(7)))
+  expect project.trusted() == "A1 A2"
+}
+
 test "pictures of a quarter that are no newer than its own leave an approval alone" {
   var project = new_project()
   quarter = Region.square(square_id("A1.nw"))

@@ -33,7 +33,45 @@ pub fn Tiling.new(taken: Moment) -> Tiling {
 
 // Whether this is a current square, or one that has been split.
 pub fn Tiling.has_existed(self, quarters: [Quarter]) -> Bool {
-  @squares.has(quarters) or @squares.any((current, _) => current.starts_with(quarters))
+  claim result == any current, _ in @squares { quarters.is_prefix_of(current) }
+
+  @find_outer(quarters) is none
+}
+
+// If this is only a part of a current square, returns how many of its quarters lead to that square.
+fn Tiling.find_outer(self, quarters: [Quarter]) -> Size? {
+  claim if result is some(splits) { splits < quarters.size and @squares.has(quarters[..splits]) }
+  claim if result is none {
+    every current, _ in @squares {
+      current.size >= quarters.size or not overlaps(current, quarters)
+    }
+  }
+
+  for splits in 0..quarters.size {
+    if @squares.has(quarters[..splits]) { return splits }
+  }
+
+  none
+}
+
+// Lists the current squares that share any of this ground, without looking at the others.
+fn Tiling.squares_on(self, quarters: [Quarter]) -> List<List<Quarter>> {
+  claim every current: List<Quarter> {
+    result.has(current) == (@squares.has(current) and overlaps(current, quarters))
+  }
+
+  if @find_outer(quarters) is some(splits) { return [copy quarters[..splits]] }
+
+  var found = List<List<Quarter>>(), pending: List<List<Quarter>> = [copy quarters]
+  while pending.pop() is some(ground) {
+    if @squares.has(ground) {
+      found.push(ground)
+    } else {
+      pending.append([ground + [:nw], ground + [:ne], ground + [:sw], ground + [:se]])
+    }
+  }
+
+  found
 }
 
 // Changes a current square, and keeps it in its place.
@@ -95,6 +133,7 @@ pub fn Tiling.split(edit self, quarters: List<Quarter>) {
 
 // If the square was split while it was being mapped, all of its parts have been mapped.
 pub fn Tiling.map(edit self, quarters: [Quarter], mapper: Volunteer) {
+  proved require @has_existed(quarters)
   claim every other: List<Quarter> { @squares.has(other) == (old @squares).has(other) }
   claim every current, now in @squares {
     was = (old @squares)[current]
@@ -107,11 +146,7 @@ pub fn Tiling.map(edit self, quarters: [Quarter], mapper: Volunteer) {
     }
   }
 
-  if edit @squares.get(quarters) is some(square) { return square.map(mapper) }
-
-  for current, edit square in @squares {
-    if current.starts_with(quarters) { square.map(mapper) }
-  }
+  for current in @squares_on(quarters) { @squares[current].map(mapper) }
 }
 
 // The imagery may cover several squares, or only a part of one. If it's newer on any spot of a
@@ -124,10 +159,9 @@ pub fn Tiling.add_imagery(edit self, quarters: [Quarter], taken: Moment) {
     })
   }
 
-  for current, edit square in @squares {
-    if not overlaps(current, quarters) { continue }
+  for current in @squares_on(quarters) {
     common = if current.size > quarters.size { current[..] } else { quarters }
-    if taken > @imagery.date_of(common) { square.outdate() }
+    if taken > @imagery.date_of(common) { @squares[current].outdate() }
   }
 
   @imagery.add(quarters, taken)
