@@ -32,15 +32,36 @@ pub fn Imagery.add(edit self, ground: [Quarter], taken: Moment) {
   // Four quarters make a whole, so this may bring the ground around it up to date too.
   var splits = ground.size, date = taken
   while date > @date_of(ground[..splits]) {
-    if splits == 0 {
-      @whole = date
-      return
+    invariant 0 <= splits <= ground.size
+    invariant if splits == ground.size { date == taken and identical(self, old self) }
+    invariant if splits < ground.size {
+      @follows_picture(old self, ground, taken)
+        and every other: Moment { @covers_quarters(ground[..splits], other) == (other <= date) }
     }
 
-    @parts[ground[..splits]] = date
+    invariant if (old self).is_complete() {
+      every other: List<Quarter> {
+        @is_complete_at(other) or (splits < ground.size and other == ground[..splits])
+      }
+    }
+
+    @raise(ground[..splits], date)
+    if splits == 0 { return }
     splits -= 1
     date = @oldest_quarter(ground[..splits])
   }
+}
+
+fn Imagery.raise(edit self, shown: [Quarter], taken: Moment) {
+  proved require not @covers(shown, taken)
+  claim every ground: List<Quarter> {
+    every date: Moment {
+      @covers(ground, date)
+        == ((old self).covers(ground, date) or (shown.is_prefix_of(ground) and date <= taken))
+    }
+  }
+
+  if shown.is_empty() { @whole = taken } else { @parts[shown] = taken }
 }
 
 fn Imagery.oldest_quarter(self, ground: [Quarter]) -> Moment {
@@ -69,10 +90,12 @@ spec fn Imagery.covers_quarters(self, ground: [Quarter], date: Moment) -> Bool {
 
 // Pictures of all four quarters count as pictures of the whole.
 pub spec fn Imagery.is_complete(self) -> Bool {
-  every ground: List<Quarter> {
-    every date: Moment {
-      if @covers_quarters(ground, date) { @covers(ground, date) }
-    }
+  every ground: List<Quarter> { @is_complete_at(ground) }
+}
+
+spec fn Imagery.is_complete_at(self, ground: [Quarter]) -> Bool {
+  every date: Moment {
+    if @covers_quarters(ground, date) { @covers(ground, date) }
   }
 }
 

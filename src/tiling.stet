@@ -64,6 +64,14 @@ fn Tiling.squares_on(self, quarters: [Quarter]) -> List<List<Quarter>> {
 
   var found = List<List<Quarter>>(), pending: List<List<Quarter>> = [copy quarters]
   while pending.pop() is some(ground) {
+    invariant every each in found { @squares.has(each) and quarters.is_prefix_of(each) }
+    invariant every each in pending { quarters.is_prefix_of(each) }
+    invariant every current, _ in @squares {
+      if quarters.is_prefix_of(current) {
+        found.has(current) or any each in pending { each.is_prefix_of(current) }
+      }
+    }
+
     if @squares.has(ground) {
       found.push(ground)
     } else {
@@ -137,16 +145,18 @@ pub fn Tiling.map(edit self, quarters: [Quarter], mapper: Volunteer) {
   claim every other: List<Quarter> { @squares.has(other) == (old @squares).has(other) }
   claim every current, now in @squares {
     was = (old @squares)[current]
-    if current.starts_with(quarters) {
-      now.status == :mapped(mapper)
-        and now.mappers.has(mapper)
-        and was.mappers.all(each => now.mappers.has(each))
-    } else {
-      now == was
-    }
+    if current.starts_with(quarters) { is_mapped_from(now, was, mapper) } else { now == was }
   }
 
-  for current in @squares_on(quarters) { @squares[current].map(mapper) }
+  parts = @squares_on(quarters)
+  for at, part in parts {
+    invariant every current, now in @squares {
+      was = (old @squares)[current]
+      if parts[..at].has(current) { is_mapped_from(now, was, mapper) } else { now == was }
+    }
+
+    @squares[part].map(mapper)
+  }
 }
 
 // The imagery may cover several squares, or only a part of one. If it's newer on any spot of a
@@ -159,7 +169,15 @@ pub fn Tiling.add_imagery(edit self, quarters: [Quarter], taken: Moment) {
     })
   }
 
-  for current in @squares_on(quarters) {
+  touched = @squares_on(quarters)
+  for at, current in touched {
+    invariant every other: List<Quarter> {
+      @squares.get(other) == (old @squares).get(other).map(was => {
+        is_outdated = touched[..at].has(other) and (old self).is_newer(quarters, taken, other)
+        if is_outdated { was.outdated() } else { was }
+      })
+    }
+
     common = if current.size > quarters.size { current[..] } else { quarters }
     if taken > @imagery.date_of(common) { @squares[current].outdate() }
   }
@@ -173,6 +191,12 @@ pub fn Tiling.reopen(edit self, reviewer: Volunteer) {
   }
 
   for _, edit square in @squares { square.reopen(reviewer) }
+}
+
+spec fn is_mapped_from(now: Square, was: Square, mapper: Volunteer) -> Bool {
+  now.status == :mapped(mapper)
+    and now.mappers.has(mapper)
+    and was.mappers.all(each => now.mappers.has(each))
 }
 
 // Whether a picture shows some of this ground, and is newer there than the pictures so far.
