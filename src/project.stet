@@ -60,7 +60,9 @@ pub fn Project.new(setup: Setup) -> Project {
   }
 
   claim every id: SquareId {
-    if result.square(id) is some(square) { square.status is :unmapped }
+    if result.square(id) is some(square) {
+      square.status is :unmapped and square.mappers.is_empty()
+    }
   }
 
   claim every id: SquareId {
@@ -180,6 +182,22 @@ pub fn Project.apply(edit self, event: Event) {
   claim every volunteer: Volunteer {
     every id: SquareId {
       if before.is_barred(volunteer, id) { @is_barred(volunteer, id) }
+    }
+  }
+
+  // No approval covers tracing that came after it, and nobody is barred by someone else's work.
+  claim every id: SquareId {
+    if event is :mapped(ground, mapper) and is_within(id, ground) and @square(id) is some(now) {
+      now.status == :mapped(mapper)
+    }
+  }
+
+  claim every id: SquareId {
+    every volunteer: Volunteer {
+      if @square(id) is some(now) and now.mappers.has(volunteer) {
+        (before.square_or_parent(id) is some(was) and was.mappers.has(volunteer))
+          or (event is :mapped(ground, mapper) and mapper == volunteer and is_within(id, ground))
+      }
     }
   }
 

@@ -194,9 +194,9 @@ pub fn Tiling.reopen(edit self, reviewer: Volunteer) {
 }
 
 spec fn is_mapped_from(now: Square, was: Square, mapper: Volunteer) -> Bool {
-  now.status == :mapped(mapper)
-    and now.mappers.has(mapper)
-    and was.mappers.all(each => now.mappers.has(each))
+  now.status == :mapped(mapper) and every each: Volunteer {
+    now.mappers.has(each) == (each == mapper or was.mappers.has(each))
+  }
 }
 
 // Whether a picture shows some of this ground, and is newer there than the pictures so far.
