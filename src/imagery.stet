@@ -32,7 +32,6 @@ pub fn Imagery.add(edit self, ground: [Quarter], taken: Moment) {
   // Four quarters make a whole, so this may bring the ground around it up to date too.
   var splits = ground.size, date = taken
   while date > @date_of(ground[..splits]) {
-    invariant 0 <= splits <= ground.size
     invariant if splits == ground.size { date == taken and identical(self, old self) }
     invariant if splits < ground.size {
       @follows_picture(old self, ground, taken)

@@ -340,6 +340,8 @@ fn Project.cover_block(edit self, block: Block, taken: Moment) {
 fn Project.approve(edit self, id: SquareId, reviewer: Volunteer) {
   proved require @refusal(:approved(id, reviewer)) is none
   claim scores_approval(old self, id, reviewer, self)
+  claim @is_approved_by(id, reviewer) and @square(id)?.mappers == (old self).square(id)?.mappers
+  claim every other: SquareId { other == id or @square(other) == (old self).square(other) }
 
   mapper = @square(id)?.author() else panic("a square that's under review has an author")
   @approvals_given += 1
