@@ -11,16 +11,29 @@ SPEC.md is a short brief, so these were decided here. The owner may want another
   rejection is enough, and there's no appeal.
 - **Does a demotion spread?** People who were promoted on the demoted reviewer's approvals lose that
   credit, and may lose their standing. What they approved while they were qualified still counts.
-- **Are look-alike letters of two alphabets the same?** No. "rex" with a Cyrillic е is another
-  volunteer, whose work Rex may approve. The log is trusted, and anyone who meant to cheat could as
-  well use a second name. A list of registered volunteers would stop both.
+- **Should volunteers be registered?** They aren't, so any slip in a name makes a new volunteer, whose
+  work the real one may approve. That includes "rex" with a Cyrillic е, "Rex (again)", and two lines
+  run together. The other way round, Sıla and Sila are one volunteer, and share their standing. A
+  list of names in the setup would stop the slips, but a newcomer would have to be added first.
+- **Should refused mapping bar its mapper?** It doesn't. If Rex maps A1.nw before the log has split
+  A1, his line is refused with a warning, and he may later approve Ann's work there. Barring him
+  would be safer, but then a refused line would change something.
+- **Can one square earn a promotion?** Yes. Each approval is a credit, so mapping a square again, or
+  splitting it before its review, earns more. So do lines that were pasted into the log twice. The
+  alternative is to count each piece of ground once, by its area.
+- **Should the area have a limit?** It has none, and each cell takes about 400 bytes. A mistyped
+  block such as A1:XFD1048576 uses up the machine's memory within seconds, with no message.
+- **Should the library refuse imagery from the future?** Only the command does, since the library has
+  no clock. For another caller, one mistyped year makes all later pictures of that ground look old,
+  and stale approvals stay trusted. `apply` could take the time as an argument.
 
 ## Rules that must always hold
 1. Nobody approves a square that they mapped, or a part of one that they mapped, however many
    splits, rejections or new pictures came between.
 2. The current squares cover the project area exactly once: no gap, no overlap, nothing outside.
 3. An approval counts only if its reviewer was qualified when they gave it.
-4. An approval stops counting as soon as newer imagery covers any of its square.
+4. An approval stops counting as soon as newer imagery covers any of its square, and not for imagery
+   that's no newer.
 5. When a reviewer is demoted, none of their approvals is left standing.
 6. A line of the log that's refused changes nothing.
 7. Nobody is sent to a square for work that would be refused.
@@ -34,7 +47,7 @@ SPEC.md is a short brief, so these were decided here. The owner may want another
 - Mapping is accepted in any state. It sends even an approved square for review again, and the
   latest mapper gets the verdict.
 - Mapping a square that has been split maps all of its parts. Reviewing or splitting it is refused.
-- Work on a quarter that no split has made yet is refused, so it bars nobody.
+- Work on a quarter that no split has made yet is refused.
 - A mapper can't reject their own square either. Newer imagery doesn't lift either bar.
 - A rejected or outdated square has to be mapped again before it's reviewed. A reopened one doesn't.
 
@@ -44,8 +57,7 @@ SPEC.md is a short brief, so these were decided here. The owner may want another
 - Newer imagery of part of a square outdates all of it, and splitting it afterward doesn't undo that.
 - The date that's printed for a square is that of the spot whose newest pictures are oldest.
 - Outdated work costs its mapper and its reviewer nothing.
-- The command stops at imagery that's dated in the future. The library has no clock, so another
-  caller has to check that.
+- The command stops at imagery that's dated in the future.
 
 **Standing**
 - Names are the same whatever their case or spacing, and are printed in lower case. Characters that
@@ -62,7 +74,9 @@ SPEC.md is a short brief, so these were decided here. The owner may want another
 
 **Suggestions**
 - A volunteer's own rejected squares come first, and then squares that the fewest others were dealt.
+  A rejected square is held for its mapper, which counts as one more deal if they're being dealt to.
 - Reviewers are then offered reviews, fixes, updates and empty squares, in that order. Others are
   offered empty squares, updates and fixes. Ties go to the square nearest their last one.
 - `report` deals to everyone in order of name, and `next` to just those named, so the two can
   differ. Neither reserves a square.
+- With `-n 0`, a dash stands in place of the suggestions.

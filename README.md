@@ -28,7 +28,7 @@ The first prints this, and lists the log's two refused lines on standard error:
 
 Shares are of the area, and are rounded down. A line that breaks a rule is refused, and the report
 goes on. The exit code is 1, with no report, if the setup or a line makes no sense, 2 for a wrong
-command line or a file that can't be read, and 3 if output was lost.
+command line or a file that can't be read, and 3 if the report couldn't be written.
 
 **The setup** is JSON, as in [example/setup.json](example/setup.json).
 
@@ -80,19 +80,21 @@ fn main() {
 
 ## What's proved
 These hold for every setup and every sequence of events. The proofs cover the library, from the
-events that it's given to the values that it returns, and not the reading or the printing.
+events that it's given to the values that it returns, and not the reading or the printing. They're
+about `apply`. That `replay`, which the command uses, hands it every event is only tested.
 
 **Squares**
 - Once someone's mapping is accepted, they can never approve that square or any part of it. Telling
   that two spellings of a name are the same person is only tested.
+- Mapping sends a square for review, even if it was approved, and bars only its own mapper.
 - A square that's waiting for review can be approved or rejected by any qualified reviewer who isn't
-  listed as its mapper, and by nobody else. The only other way to an approval is to inherit it in a
-  split.
+  barred, and by nobody else. The only other way to an approval is to inherit it in a split.
 - The current squares cover the area with no gap or overlap, and the area never changes. The list of
   squares has each of them once.
-- Imagery that's newer than a square's own ends its approval, even if it covers only a part. The
-  square can't be approved until it's mapped again. Its date only comes from imagery of all of it,
-  but that the date does move forward is only tested.
+- Imagery that's newer on any spot of a square ends its approval, and other imagery never does. The
+  square can't be approved until it's mapped again.
+- Each spot keeps the date of its newest pictures, whenever it's split. A square's date is that of
+  its oldest spot.
 - An approval ends only if its square is mapped again, rejected or outdated, or its reviewer is
   demoted. In a split, all four quarters keep it.
 - A refused event changes nothing.
@@ -127,7 +129,8 @@ that's dated in the future, and the library doesn't.
 A slow, separate model follows 100 fixed random logs, and more from generated seeds. After every
 step, it's compared on what was refused, each square's status, who may review, and the suggestions
 in their order. After every tenth, it's compared on the tables that `report` and `squares` print.
-Ten of the logs also go through the whole command as text.
+Ten of the logs also go through the whole command as text. A second model keeps a date for each of a
+cell's 64 specks, and is compared on which approvals a picture ends.
 
 Each character that Unicode defines is tried at the end of a name, to see that a change of case or
 of normal form makes no second volunteer. Invisible characters are tried in other places too. Letters
@@ -135,5 +138,7 @@ of different alphabets that look alike are still different (see NOTES.md). Readi
 reasons for refusals and the exit codes have their own tests.
 
 test/large.sh runs each command on 100,000 squares, 900 volunteers and 230,000 lines, where a report
-takes under 2 seconds and about 60 MB. Suggestions take time in proportion to volunteers times open
-squares, so a report on a million cells with those volunteers took 35 seconds and 375 MB.
+takes under 2 seconds and about 65 MB. Suggestions take time in proportion to volunteers times open
+squares, so a report on a million cells with those volunteers took 26 seconds and 430 MB.
+test/pace.sh checks that a line of the log takes time just for the ground that it names. The
+exception is a demotion, which searches every square.
