@@ -1,4 +1,5 @@
 // These tests run the real main on a simulated machine, with the files in example/.
+import json
 import server/scenarios { CommandResult, run_command, write_file }
 import ./model
 
@@ -71,6 +72,146 @@ test "the report on a long random log is the model's" with scenarios {
     expect run.stderr.lines().map(line => copy line.cut(':').0)
       == sample.refused_lines.map(number => "line {number} refused")
   })
+}
+
+// Three approved pieces of work promote, and two overturns demote.
+fn setup_of(area: [Text]) -> Text {
+  """
+    \{"area": {json.encode(area)}, "imagery_taken": "2023-02-07T10:00:00Z",
+     "first_reviewers": ["Rex", "Sue"],
+     "rules": \{"approvals_to_promote": 3, "max_rejected_percent": 40, "overturns_to_demote": 2}}
+    """
+}
+
+fn expect_report(input: Str, expected: CommandResult) {
+  with_tool(() => {
+    write_file("setup", setup_of(["A1:B2"]))
+    expect run_command("report setup - -n 1", input) == expected
+  })
+}
+
+test "a square that's split before its review is one piece of work" with scenarios {
+  input = """
+    mapped A1 by Ann
+    split A1
+    approved A1.nw by Sue
+    approved A1.ne by Sue
+    approved A1.sw by Sue
+    rejected A1.se by Sue
+    mapped B1 by Bo
+    approved B1 by Ann
+    """
+  stdout = """
+    status             area  squares
+    trusted          18.75%        3
+    awaiting review  25.00%        1
+    rejected          6.25%        1
+    outdated          0.00%        0
+    unmapped         50.00%        2
+
+    volunteer  standing  approved  rejected  overturned  demoted  next
+    ann        mapper           1         1      0 of 0        0  fix A1.se
+    bo         mapper           0         0      0 of 0        0  map A2
+    rex        reviewer         0         0      0 of 0        0  review B1
+    sue        reviewer         0         0      0 of 3        0  map B2
+
+    """
+  stderr = "line 8 refused: they aren't qualified to review\n"
+  expect_report(input, CommandResult { stdout, stderr })
+}
+
+test "a square that's mapped again is still one piece for each mapper" with scenarios {
+  input = """
+    mapped A1 by Ann
+    approved A1 by Sue
+    mapped A1 by Ann
+    approved A1 by Rex
+    imagery A1 taken 2023-02-21T09:00:00Z
+    mapped A1 by Ann
+    approved A1 by Sue
+    mapped A1 by Bo
+    approved A1 by Sue
+    """
+  stdout = """
+    status             area  squares
+    trusted          25.00%        1
+    awaiting review   0.00%        0
+    rejected          0.00%        0
+    outdated          0.00%        0
+    unmapped         75.00%        3
+
+    volunteer  standing  approved  rejected  overturned  demoted  next
+    ann        mapper           1         0      0 of 0        0  map B1
+    bo         mapper           1         0      0 of 0        0  map A2
+    rex        reviewer         0         0      0 of 1        0  map B2
+    sue        reviewer         0         0      0 of 3        0  map B1
+
+    """
+  expect_report(input, CommandResult { stdout })
+}
+
+test "each line that maps new ground makes one piece of it" with scenarios {
+  input = """
+    split A1
+    mapped A1.nw by Ann
+    mapped A1.ne by Ann
+    approved A1.nw by Sue
+    approved A1.ne by Sue
+    mapped A1 by Ann
+    approved A1.nw by Rex
+    approved A1.sw by Rex
+    approved A1.se by Rex
+    mapped B1 by Bo
+    approved B1 by Ann
+    """
+  stdout = """
+    status             area  squares
+    trusted          43.75%        4
+    awaiting review   6.25%        1
+    rejected          0.00%        0
+    outdated          0.00%        0
+    unmapped         50.00%        2
+
+    volunteer  standing  approved  rejected  overturned  demoted  next
+    ann        reviewer         3         0      0 of 1        0  map A2
+    bo         mapper           1         0      0 of 0        0  map B2
+    rex        reviewer         0         0      0 of 3        0  review A1.ne
+    sue        reviewer         0         0      0 of 2        0  review A1.ne
+
+    """
+  expect_report(input, CommandResult { stdout })
+}
+
+test "a piece counts until the last of its credits is taken back" with scenarios {
+  input = """
+    mapped A1 by Ann
+    split A1
+    approved A1.nw by Rex
+    approved A1.ne by Sue
+    approved A1.sw by Rex
+    mapped B1 by Bo
+    split B1
+    approved B1.nw by Rex
+    approved B1.ne by Rex
+    rejected A1.nw by Sue
+    rejected B1.nw by Sue
+    """
+  stdout = """
+    status             area  squares
+    trusted           6.25%        1
+    awaiting review  31.25%        5
+    rejected         12.50%        2
+    outdated          0.00%        0
+    unmapped         50.00%        2
+
+    volunteer  standing  approved  rejected  overturned  demoted  next
+    ann        mapper           1         1      0 of 0        0  fix A1.nw
+    bo         mapper           0         1      0 of 0        0  fix B1.nw
+    rex        mapper           0         0      0 of 0        1  map A2
+    sue        reviewer         0         0      0 of 1        0  review B1.ne
+
+    """
+  expect_report(input, CommandResult { stdout })
 }
 
 test "next deals to each person once, including a newcomer" with scenarios {
