@@ -20,6 +20,7 @@ data Plot { name: Text, state: Text = "unmapped", author: Text = "", approved_at
 
 data Verdict {
   at: Int,
+  place: Text,
   author: Text,
   reviewer: Text,
   is_approval: Bool,
@@ -48,14 +49,30 @@ fn Model.has_mapped(self, who: Str, place: Str) -> Bool {
   @mappings.any(each => each.who == who and is_inside(place, each.place))
 }
 
-// Counts the approvals and the rejections of someone's mapping.
+// A piece of work is known by the line in which its author first mapped that ground.
+fn Model.piece_of(self, verdict: Verdict) -> Int {
+  @mappings.find_where(each => each.who == verdict.author and is_inside(verdict.place, each.place))
+    else panic("its author mapped it")
+}
+
+fn Model.is_credit(self, verdict: Verdict) -> Bool {
+  verdict.is_approval
+    and verdict.undone_by.is_empty()
+    and @is_since_demotion(verdict, verdict.author)
+    and @is_since_demotion(verdict, verdict.reviewer)
+}
+
+// Counts someone's approved pieces of work, and the rejections of their mapping.
 fn Model.received(self, who: Str) -> (Int, Int) {
   own = @verdicts.filter(each => each.author == who and @is_since_demotion(each, who))
-  good = own.count(each => {
-    each.is_approval and each.undone_by.is_empty() and @is_since_demotion(each, each.reviewer)
-  })
+  good = Set.of(own.filter(each => @is_credit(each)).map(each => @piece_of(each)))
+  (good.size, own.count(each => not each.is_approval))
+}
 
-  (good, own.count(each => not each.is_approval))
+// Whether some piece has lost a credit, and still counts by another.
+fn Model.has_shaken_piece(self) -> Bool {
+  counted = @verdicts.filter(each => @is_credit(each)).map(each => @piece_of(each))
+  @verdicts.any(each => not each.undone_by.is_empty() and counted.has(@piece_of(each)))
 }
 
 // Counts the approvals that someone gave, and how many of those others overturned.
@@ -142,7 +159,14 @@ fn Model.judge(edit self, step: Step) -> Bool {
 
   @last_place[step.who] = step.place
   at = @verdicts.size + 1
-  @verdicts.push(Verdict { at, author: was.author, reviewer: step.who, is_approval })
+  @verdicts.push(Verdict {
+    at,
+    place: step.place,
+    author: was.author,
+    reviewer: step.who,
+    is_approval,
+  })
+
   @plots[index] = Plot {
     ..was,
     state: if is_approval { "approved" } else { "rejected" },
@@ -439,6 +463,7 @@ test "a project agrees with the model after every step of a long log" {
   // The logs have to reach the rules that matter, or agreeing would show little.
   expect models.count(model => not model.demoted_at.is_empty()) >= 20
   expect models.count(model => model.verdicts.any(each => not appointed.has(each.reviewer))) >= 20
+  expect models.count(model => model.has_shaken_piece()) >= 20
 }
 
 // With `stet test --for`, this one goes on to logs that have never been tried.
