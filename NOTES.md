@@ -18,9 +18,6 @@ SPEC.md is a short brief, so these were decided here. The owner may want another
 - **Should refused mapping bar its mapper?** It doesn't. If Rex maps A1.nw before the log has split
   A1, his line is refused with a warning, and he may later approve Ann's work there. Barring him
   would be safer, but then a refused line would change something.
-- **Can one square earn a promotion?** Yes. Each approval is a credit, so mapping a square again, or
-  splitting it before its review, earns more. So do lines that were pasted into the log twice. The
-  alternative is to count each piece of ground once, by its area.
 - **Should the area have a limit?** It has none, and each cell takes about 400 bytes. A mistyped
   block such as A1:XFD1048576 uses up the machine's memory within seconds, with no message.
 - **Should the library refuse imagery from the future?** Only the command does, since the library has
@@ -39,6 +36,8 @@ SPEC.md is a short brief, so these were decided here. The owner may want another
 7. Nobody is sent to a square for work that would be refused.
 8. The trusted figure counts just the squares whose approvals stand, and is never rounded up.
 9. Nobody is promoted or demoted except by another qualified reviewer's verdict.
+10. Nobody's `approved` is more than the number of their pieces of work, however their squares are
+    split or mapped again.
 
 ## Other rules
 **Squares**
@@ -66,8 +65,13 @@ SPEC.md is a short brief, so these were decided here. The owner may want another
 - The log is trusted to say who did what, so one person with two names is two volunteers.
 - The first reviewers keep their standing until they're demoted. Others lose it whenever their
   mapping falls short of the promotion rules, which reopens nothing.
-- Each verdict counts once for the mapper, whatever the square's size. Rejecting an approved square
-  also takes back the credit for its approval.
+- The ground that a volunteer maps for the first time, in one accepted line, is one piece of their
+  work. It stays that piece through splits, rejections, newer imagery, new mapping and a demotion.
+  A line makes a piece of just the ground that's new to its mapper, and none if there isn't any.
+- An approval gives the mapper a credit in the piece that has that square. Their `approved` is the
+  number of their pieces with at least one credit, and both promotion rules use it.
+- Each rejection counts once for the mapper, whatever the square's size or piece. Rejecting an
+  approved square also takes back the credit for its approval.
 - An approval is overturned at most once, however many of its quarters are rejected. Rejecting one's
   own approval isn't an overturn.
 - A demotion clears the reviewer's counts, and they can earn their standing again by mapping.

@@ -37,10 +37,14 @@ command line or a file that can't be read, and 3 if the report couldn't be writt
 | `area` | Cells and blocks of cells, named as in a spreadsheet: `B3`, `A1:D2` |
 | `imagery_taken` | When the first pictures were taken |
 | `first_reviewers` | Who may review from the start |
-| `rules.approvals_to_promote` | A volunteer may review while they have this many approvals of their mapping, |
-| `rules.max_rejected_percent` | and at most this share of the verdicts on it are rejections (100 by default) |
+| `rules.approvals_to_promote` | A volunteer may review while this many pieces of their work are approved, |
+| `rules.max_rejected_percent` | and their rejections are at most this share of those pieces and the rejections together (100 by default) |
 | `rules.overturns_to_demote` | A reviewer is demoted once this many of their approvals are overturned, |
 | `rules.max_overturned_percent` | if that's more than this share of the approvals that they gave (0 by default) |
+
+A piece of work is the ground that a volunteer maps for the first time in one line. Splitting it or
+mapping it again makes no more pieces. The report's `approved` counts those that hold an approval's
+credit.
 
 **The log** has one event on each line, oldest first, and `-` reads it from standard input. Lines
 end in LF or CR LF. A square's quarters are nw, ne, sw and se. Imagery covers a square or a block.

@@ -1,7 +1,7 @@
 // The library's entry: a project, which folds a log of events into squares and standing.
 import json { Json }
 import ./grid { Block, Cell, Quarter, Region, SquareId }
-import ./square { Approval, Square }
+import ./square { Approval, Piece, Square }
 import ./standing { Record, Roster, Rules }
 import ./tiling { Tiling }
 import ./volunteer { Volunteer }
@@ -38,6 +38,7 @@ pub type Project {
   pub readonly cells: Map<Cell, Tiling>,
   pub readonly roster: Roster,
   pub readonly last_worked: Map<Volunteer, Cell> = Map(),
+  pieces: Map<Volunteer, Size> = Map(),  // Unlike a record, these counts outlast a demotion.
   approvals_given: Size = 0,
 }
   claim not @cells.is_empty()
@@ -50,7 +51,7 @@ pub type Project {
   // The next approval's number is new, so it can't replace an earlier credit.
   claim every volunteer: Volunteer {
     every number: Int {
-      if @roster.record_of(volunteer).credits.has(number) { number <= @approvals_given }
+      if @roster.record_of(volunteer).credit(number) is not none { number <= @approvals_given }
     }
   }
 
@@ -112,6 +113,9 @@ pub fn Project.square(self, id: SquareId) -> read Square? {
   (try @cells.get(id.cell)).squares.get(id.quarters)
 }
 
+// Counts the pieces of a volunteer's work, whether or not they've been approved.
+pub fn Project.pieces_of(self, volunteer: Volunteer) -> Size { @pieces.get(volunteer) else 0 }
+
 // Every spot of this ground has pictures from this time or later. It needn't be a current square.
 pub fn Project.imagery_of(self, id: SquareId) -> Moment? {
   claim every date: Moment {
@@ -146,7 +150,7 @@ fn Project.why_not_current(self, id: SquareId) -> Refusal? {
 // A mapper can't reject their own square either, since that could demote its reviewer.
 fn Project.review_refusal(self, id: SquareId, reviewer: Volunteer) -> Refusal? {
   square = @square(id) else return @why_not_current(id)
-  if square.mappers.has(reviewer) { return :own_work }
+  if square.has_mapper(reviewer) { return :own_work }
   if not @roster.is_qualified(reviewer) { return :not_qualified }
   if square.author() is none { :nothing_to_judge } else { none }
 }
@@ -194,8 +198,8 @@ pub fn Project.apply(edit self, event: Event) {
 
   claim every id: SquareId {
     every volunteer: Volunteer {
-      if @square(id) is some(now) and now.mappers.has(volunteer) {
-        (before.square_or_parent(id) is some(was) and was.mappers.has(volunteer))
+      if @square(id) is some(now) and now.has_mapper(volunteer) {
+        (before.square_or_parent(id) is some(was) and was.has_mapper(volunteer))
           or (event is :mapped(ground, mapper) and mapper == volunteer and is_within(id, ground))
       }
     }
@@ -208,7 +212,7 @@ pub fn Project.apply(edit self, event: Event) {
       == (before.square(id) is some(square)
         and square.status is :mapped(_)
         and before.roster.is_qualified(reviewer)
-        and not square.mappers.has(reviewer))
+        and not square.has_mapper(reviewer))
   }
 
   claim if succeeds and event is :approved(id, reviewer) { @is_approved_by(id, reviewer) }
@@ -219,7 +223,7 @@ pub fn Project.apply(edit self, event: Event) {
       == (before.square(id) is some(square)
         and is_traced(square)
         and before.roster.is_qualified(reviewer)
-        and not square.mappers.has(reviewer))
+        and not square.has_mapper(reviewer))
   }
 
   // There's no other way to an approval, apart from inheriting it in a split.
@@ -312,7 +316,8 @@ pub fn Project.apply(edit self, event: Event) {
 
   match event {
     :mapped(id, mapper) => {
-      @cells[id.cell].map(id.quarters, mapper)
+      new_piece = @pieces_of(mapper)
+      if @cells[id.cell].map(id.quarters, mapper, new_piece) { @pieces[mapper] = new_piece + 1 }
       @roster.enroll(mapper)
       @last_worked[mapper] = id.cell
     }
@@ -343,11 +348,13 @@ fn Project.approve(edit self, id: SquareId, reviewer: Volunteer) {
   claim @is_approved_by(id, reviewer) and @square(id)?.mappers == (old self).square(id)?.mappers
   claim every other: SquareId { other == id or @square(other) == (old self).square(other) }
 
-  mapper = @square(id)?.author() else panic("a square that's under review has an author")
+  before = @square(id) else panic("a square that's under review is current")
+  mapper = before.author() else panic("a square that's under review has an author")
+  piece = before.piece_of(mapper) else panic("its author mapped it")
   @approvals_given += 1
   approval = Approval { number: @approvals_given, reviewer, mapper }
   @cells[id.cell].change(id.quarters, square => square.approve(approval))
-  @roster.add_approval(approval)
+  @roster.add_approval(approval, piece)
   @last_worked[reviewer] = id.cell
 }
 
@@ -558,7 +565,7 @@ spec fn is_self_approval(earlier: Event, later: Event) -> Bool {
 // Whether every current square on this ground has the volunteer as one of its mappers.
 spec fn Project.is_barred(self, volunteer: Volunteer, ground: SquareId) -> Bool {
   every id: SquareId {
-    if overlap(id, ground) and @square(id) is some(square) { square.mappers.has(volunteer) }
+    if overlap(id, ground) and @square(id) is some(square) { square.has_mapper(volunteer) }
   }
 }
 
@@ -566,6 +573,10 @@ spec fn Project.is_approved_by(self, id: SquareId, reviewer: Volunteer) -> Bool 
   @square(id) is some(square)
     and square.status is :approved(approval)
     and approval.reviewer == reviewer
+}
+
+spec fn Project.piece_at(self, id: SquareId, volunteer: Volunteer) -> Piece? {
+  (try @square(id)).piece_of(volunteer)
 }
 
 spec fn Project.square_at(self, cell: Cell, quarters: [Quarter]) -> Square? {
@@ -606,12 +617,12 @@ spec fn scores_approval(
 ) -> Bool {
   opaque
   some(:mapped(mapper)) = before.square(id)?.status else return false
+  piece = before.piece_at(id, mapper) else return false
   approval = Approval { number: after.approvals_given, reviewer, mapper }
   after.approvals_given == before.approvals_given + 1
     and after.square(id)?.status == :approved(approval)
-    and after.roster.follows_approval(before.roster, approval)
-    and after.roster.record_of(mapper).credits.size
-      == before.roster.record_of(mapper).credits.size + 1
+    and after.roster.follows_approval(before.roster, approval, piece)
+    and before.roster.record_of(mapper).credit(approval.number) is none
 }
 
 // Rejecting an approved square counts as a rejection, and then as an overturn.

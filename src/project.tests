@@ -106,6 +106,20 @@ test "a demoted reviewer can earn their standing again" {
   project.approves("rex", "A2")
 }
 
+test "only a line that maps new ground makes a piece, even after a demotion" {
+  var project = new_project()
+  project.splits("A1")
+  project.maps("rex", "A1.nw A1.ne A1.sw A1.se A1 A1.nw")
+  project.maps("ann", "B1 C1 A1")
+  project.approves("rex", "B1 C1")
+  project.rejects("sue", "B1 C1")
+  project.splits("A1.nw")
+  project.maps("rex", "A1.nw.nw A1.nw.ne")
+  project.approves("sue", "A1.nw.nw A1.nw.ne")
+  expect project.pieces_of(person("rex")) == 4 and project.pieces_of(person("ann")) == 3
+  expect project.roster.records[person("rex")].credits.approved_pieces() == 1
+}
+
 test "newer imagery ends an approval until the square is mapped again, and nobody is blamed" {
   var project = new_project()
   project.maps("ann", "A1 B1 C1")

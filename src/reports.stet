@@ -31,7 +31,7 @@ fn volunteer_table(project: Project, count: Size) -> Text {
     rows.push([
       plan.volunteer.name,
       if roster.is_qualified(plan.volunteer) { "reviewer" } else { "mapper" },
-      "{record.credits.size}",
+      "{record.credits.approved_pieces()}",
       "{record.rejections}",
       "{record.overturned.size} of {record.approvals_given}",
       "{record.demotions}",
@@ -53,7 +53,7 @@ pub fn square_table(project: Project) -> Text {
       if square.mappers.is_empty() {
         "-"
       } else {
-        square.mappers.map(mapper => mapper.name).join(", ")
+        square.mappers.map(mapper => mapper.volunteer.name).join(", ")
       },
     ])
   }

@@ -1,6 +1,12 @@
 // The life of one square: mapped, reviewed, reopened, and outdated by newer imagery.
 import ./volunteer { Volunteer }
 
+// The ground that a volunteer maps for the first time in one line is one piece of their work. Each
+// volunteer's pieces are numbered from 0.
+pub type Piece = Int where it >= 0
+
+pub data Mapper { volunteer: Volunteer, piece: Piece }
+
 // The quarters of an approved square share its approval, and the number says that it's the same
 // one.
 pub data Approval { number: Int, reviewer: Volunteer, mapper: Volunteer }
@@ -15,25 +21,36 @@ pub type Status =
 pub type Square {
   pub readonly status: Status,
 
-  // Everyone who has ever mapped it, or a square that it was split from. Newer imagery doesn't
-  // clear this, since their tracing is still on the map.
-  pub readonly mappers: List<Volunteer>,
+  // Everyone who has ever mapped it, or a square that it was split from, and which piece of
+  // their work it's in. Newer imagery doesn't clear this, since their tracing is still on the map.
+  pub readonly mappers: List<Mapper>,
 }
-  claim if @status is :approved(approval) { not @mappers.has(approval.reviewer) }
-  claim if @status is :approved(approval) { @mappers.has(approval.mapper) }
-  claim if @status is :mapped(mapper) { @mappers.has(mapper) }
+  claim if @status is :approved(approval) { not @has_mapper(approval.reviewer) }
+  claim if @status is :approved(approval) { @has_mapper(approval.mapper) }
+  claim if @status is :mapped(mapper) { @has_mapper(mapper) }
 
 pub fn Square.new() -> Square { Square { status: :unmapped, mappers: [] } }
 
+pub fn Square.has_mapper(self, volunteer: Volunteer) -> Bool {
+  @mappers.any(mapper => mapper.volunteer == volunteer)
+}
+
+// Returns none if they never mapped it.
+pub fn Square.piece_of(self, volunteer: Volunteer) -> Piece? {
+  @mappers.first_where(mapper => mapper.volunteer == volunteer)?.piece
+}
+
 // Mapping is a fact, so no status refuses it. If it did, the second of two people who traced a
 // square at once would be free to approve it. An approval doesn't cover tracing that came after it.
-pub fn Square.map(edit self, mapper: Volunteer) {
+pub fn Square.map(edit self, mapper: Volunteer, new_piece: Piece) {
   @status = :mapped(mapper)
-  @mappers.push_unique(mapper)
+  if not @has_mapper(mapper) {
+    @mappers.push(Mapper { volunteer: mapper, piece: new_piece })
+  }
 }
 
 pub fn Square.approve(edit self, approval: Approval) {
-  proved require @status == :mapped(approval.mapper) and not @mappers.has(approval.reviewer)
+  proved require @status == :mapped(approval.mapper) and not @has_mapper(approval.reviewer)
 
   @status = :approved(approval)
 }

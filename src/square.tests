@@ -2,16 +2,16 @@ import ./fixtures { person }
 
 fn approved_square() -> Square {
   var square = Square.new()
-  square.map(person("ann"))
+  square.map(person("ann"), 0)
   square.approve(Approval { number: 1, reviewer: person("rex"), mapper: person("ann") })
   square
 }
 
 test "mapping an approved square sends it for review again, and keeps both mappers" {
   var square = approved_square()
-  square.map(person("bob"))
+  square.map(person("bob"), 0)
   expect square.status == :mapped(person("bob"))
-  expect square.mappers == [person("ann"), person("bob")]
+  expect square.mappers.map(mapper => mapper.volunteer) == [person("ann"), person("bob")]
 }
 
 test "a rejection names the mapper, and not the reviewer who is overturned" {
@@ -31,7 +31,8 @@ test "only the given reviewer's approval is reopened" {
 test "outdating the work keeps its mappers" {
   var square = approved_square()
   square.outdate()
-  expect square.status == :outdated and square.mappers == [person("ann")]
+  expect square.status == :outdated
+    and square.mappers.map(mapper => mapper.volunteer) == [person("ann")]
 }
 
 test "a square that nobody has mapped has no work to outdate" {

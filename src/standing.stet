@@ -1,6 +1,7 @@
 // How volunteers earn and lose the standing to review.
 import json { Json }
-import ./square { Approval }
+import ./credits { Credit, Credits }
+import ./square { Approval, Piece }
 import ./volunteer { Volunteer }
 
 pub type Threshold = Int where it >= 1
@@ -8,10 +9,10 @@ pub type Percent = Int where 0 <= it <= 100
 
 // The coordinator's rules. With their defaults, the two percentages have no effect.
 pub data Rules {
-  // A volunteer may review while they have this many approvals of their own mapping,
+  // A volunteer may review while this many pieces of their work are approved,
   approvals_to_promote: Threshold,
 
-  // and at most this share of the verdicts on it are rejections.
+  // and their rejections are at most this share of those pieces and the rejections together.
   max_rejected_percent: Percent = 100,
 
   // A reviewer is demoted once this many of their approvals have been overturned,
@@ -26,9 +27,7 @@ pub Rules is Json
 // What a volunteer has done since they were last demoted.
 pub data Record {
   is_appointed: Bool = false,
-
-  // Who gave each approval of their mapping, by the approval's number.
-  credits: Map<Int, Volunteer> = Map(),
+  credits: Credits = Credits.new(),
   rejections: Size = 0,
   approvals_given: Size = 0,
 
@@ -42,12 +41,14 @@ pub fn Rules.qualifies(self, record: Record) -> Bool {
   claim result == @is_good_enough(record)
 
   // Nobody reviews without the coordinator's word or some approved work.
-  claim if result { record.is_appointed or not record.credits.is_empty() }
+  claim if result {
+    record.is_appointed or not record.credits.by_approval.is_empty()
+  }
 
-  approvals = record.credits.size
+  approved = record.credits.approved_pieces()
   record.is_appointed
-    or (approvals >= @approvals_to_promote
-      and record.rejections * 100 <= @max_rejected_percent * (approvals + record.rejections))
+    or (approved >= @approvals_to_promote
+      and record.rejections * 100 <= @max_rejected_percent * (approved + record.rejections))
 }
 
 pub fn Rules.demotes(self, record: Record) -> Bool {
@@ -96,10 +97,12 @@ pub fn Roster.enroll(edit self, volunteer: Volunteer) {
   _ = @record(volunteer)
 }
 
-pub fn Roster.add_approval(edit self, approval: Approval) {
-  claim @follows_approval(old self, approval)
+pub fn Roster.add_approval(edit self, approval: Approval, piece: Piece) {
+  proved require @record_of(approval.mapper).credit(approval.number) is none
+  claim @follows_approval(old self, approval, piece)
 
-  @record(approval.mapper).credits[approval.number] = approval.reviewer
+  credit = Credit { reviewer: approval.reviewer, piece }
+  @record(approval.mapper).credits.add(approval.number, credit)
   @record(approval.reviewer).approvals_given += 1
 }
 
@@ -121,7 +124,7 @@ pub fn Roster.overturn(edit self, approval: Approval, challenger: Volunteer) -> 
         + if result and volunteer == approval.reviewer { 1 } else { 0 }
   }
 
-  @record(approval.mapper).credits.swap_remove(approval.number)
+  @record(approval.mapper).credits.take_back(approval.number)
   if challenger == approval.reviewer { return false }
 
   @record(approval.reviewer).overturned.add(approval.number)
@@ -149,7 +152,7 @@ fn Roster.demote(edit self, reviewer: Volunteer) {
 fn Record.forget_credits_from(edit self, reviewer: Volunteer) {
   claim is_without_credits_from(self, old self, reviewer)
 
-  @credits.retain((_, giver) => giver != reviewer)
+  @credits.take_back_from(reviewer)
 }
 
 // The rest are the terms that the claims use. They call none of the code above.
@@ -159,14 +162,16 @@ pub spec fn Roster.record_of(self, volunteer: Volunteer) -> Record {
   @records.get(volunteer) else Record {}
 }
 
+pub spec fn Record.credit(self, approval: Int) -> Credit? { @credits.by_approval.get(approval) }
+
 // It's rounded up, so a share that's only just over a limit is still over it.
 spec fn percent(part: Int, whole: Int) -> Int { (100 * part).ceil_div(max(whole, 1)) }
 
 pub spec fn Rules.is_good_enough(self, record: Record) -> Bool {
   if record.is_appointed { return true }
-  verdicts = record.credits.size + record.rejections
-  record.credits.size >= @approvals_to_promote
-    and percent(record.rejections, verdicts) <= @max_rejected_percent
+  approved = record.credits.approved_pieces()
+  approved >= @approvals_to_promote
+    and percent(record.rejections, approved + record.rejections) <= @max_rejected_percent
 }
 
 spec fn Rules.are_too_many(self, overturns: Int, approvals: Int) -> Bool {
@@ -190,21 +195,26 @@ pub spec fn Roster.has_same_records(self, before: Roster) -> Bool {
   }
 }
 
-// The mapper gains a credit, the reviewer has given one more approval, and that's all.
-pub spec fn Roster.follows_approval(self, before: Roster, approval: Approval) -> Bool {
+// The mapper gains a credit in that piece, the reviewer has given one more approval, and that's
+// all.
+pub spec fn Roster.follows_approval(
+  self,
+  before: Roster,
+  approval: Approval,
+  piece: Piece,
+) -> Bool {
   @rules == before.rules and every volunteer: Volunteer {
     (was, now) = (before.record_of(volunteer), @record_of(volunteer))
     is_mapper = volunteer == approval.mapper
     identical(now, Record { ..was, credits: now.credits, approvals_given: now.approvals_given })
       and now.approvals_given == was.approvals_given + one_if(volunteer == approval.reviewer)
-      and now.credits.size
-        == was.credits.size + one_if(is_mapper and not was.credits.has(approval.number))
+      and (is_mapper or identical(now.credits, was.credits))
       and every number: Int {
-        now.credits.get(number)
+        now.credit(number)
           == if is_mapper and number == approval.number {
-            approval.reviewer
+            Credit { reviewer: approval.reviewer, piece }
           } else {
-            was.credits.get(number)
+            was.credit(number)
           }
       }
   }
@@ -235,11 +245,11 @@ pub spec fn Roster.follows_overturn(
       now == Record { demotions: now.demotions } and now.demotions == was.demotions + 1
     } else {
       identical(now, Record { ..was, credits: now.credits, overturned: now.overturned })
-        and now.credits.size <= was.credits.size
+        and now.credits.approved_pieces() <= was.credits.approved_pieces()
         and every number: Int {
           is_lost = (volunteer == approval.mapper and number == approval.number)
-            or (is_demotion and was.credits.get(number) == approval.reviewer)
-          now.credits.get(number) == (if is_lost { none } else { was.credits.get(number) })
+            or (is_demotion and was.credit(number)?.reviewer == approval.reviewer)
+          now.credit(number) == (if is_lost { none } else { was.credit(number) })
             and now.overturned.has(number)
               == (was.overturned.has(number) or (is_blamed and number == approval.number))
         }
@@ -249,9 +259,9 @@ pub spec fn Roster.follows_overturn(
 
 spec fn is_without_credits_from(now: Record, was: Record, reviewer: Volunteer) -> Bool {
   identical(now, Record { ..was, credits: now.credits })
-    and now.credits.size <= was.credits.size
+    and now.credits.approved_pieces() <= was.credits.approved_pieces()
     and every number: Int {
-      now.credits.get(number)
-        == if was.credits.get(number) == reviewer { none } else { was.credits.get(number) }
+      now.credit(number)
+        == if was.credit(number)?.reviewer == reviewer { none } else { was.credit(number) }
     }
 }

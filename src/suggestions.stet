@@ -26,7 +26,7 @@ fn job_for(square: Square, volunteer: Volunteer, is_qualified: Bool) -> Job? {
     :unmapped => :map
     :outdated => :update
     :rejected(_) => :fix
-    :mapped(_) => if is_qualified and not square.mappers.has(volunteer) { :review } else { none }
+    :mapped(_) => if is_qualified and not square.has_mapper(volunteer) { :review } else { none }
     :approved(_) => none
   }
 }

@@ -1,7 +1,7 @@
 // The current squares of one cell of the grid. Each is known by the quarters that lead to it.
 import ./grid { Quarter }
 import ./imagery { Imagery }
-import ./square { Square }
+import ./square { Piece, Square }
 import ./volunteer { Volunteer }
 
 // Two squares share ground only if one is inside the other.
@@ -139,24 +139,36 @@ pub fn Tiling.split(edit self, quarters: List<Quarter>) {
   }
 }
 
-// If the square was split while it was being mapped, all of its parts have been mapped.
-pub fn Tiling.map(edit self, quarters: [Quarter], mapper: Volunteer) {
+// If the square was split while it was being mapped, all of its parts have been mapped. Those that
+// are new to the mapper make up `new_piece`, and it returns whether there were any.
+pub fn Tiling.map(edit self, quarters: [Quarter], mapper: Volunteer, new_piece: Piece) -> Bool {
   proved require @has_existed(quarters)
   claim every other: List<Quarter> { @squares.has(other) == (old @squares).has(other) }
   claim every current, now in @squares {
     was = (old @squares)[current]
-    if current.starts_with(quarters) { is_mapped_from(now, was, mapper) } else { now == was }
+    if current.starts_with(quarters) {
+      is_mapped_from(now, was, mapper, new_piece)
+    } else {
+      now == was
+    }
   }
 
   parts = @squares_on(quarters)
+  is_new = parts.any(part => not @squares[part].has_mapper(mapper))
   for at, part in parts {
     invariant every current, now in @squares {
       was = (old @squares)[current]
-      if parts[..at].has(current) { is_mapped_from(now, was, mapper) } else { now == was }
+      if parts[..at].has(current) {
+        is_mapped_from(now, was, mapper, new_piece)
+      } else {
+        now == was
+      }
     }
 
-    @squares[part].map(mapper)
+    @squares[part].map(mapper, new_piece)
   }
+
+  is_new
 }
 
 // The imagery may cover several squares, or only a part of one. If it's newer on any spot of a
@@ -193,9 +205,10 @@ pub fn Tiling.reopen(edit self, reviewer: Volunteer) {
   for _, edit square in @squares { square.reopen(reviewer) }
 }
 
-spec fn is_mapped_from(now: Square, was: Square, mapper: Volunteer) -> Bool {
+spec fn is_mapped_from(now: Square, was: Square, mapper: Volunteer, new_piece: Piece) -> Bool {
   now.status == :mapped(mapper) and every each: Volunteer {
-    now.mappers.has(each) == (each == mapper or was.mappers.has(each))
+    is_new = each == mapper and not was.has_mapper(each)
+    now.piece_of(each) == if is_new { new_piece } else { was.piece_of(each) }
   }
 }
 

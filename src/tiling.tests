@@ -10,7 +10,7 @@ fn split_twice() -> Tiling {
 
 test "a split replaces a square with four like it" {
   var tiling = Tiling.new(day(1))
-  tiling.map([], person("ann"))
+  _ = tiling.map([], person("ann"), 0)
   parent = tiling.squares.value_at(0)
   tiling.split([])
   expect tiling.squares.keys() == [[:nw], [:ne], [:sw], [:se]]
@@ -25,15 +25,15 @@ test "a square that was split has existed, and a quarter that was never made has
 
 test "mapping a square that was split maps its parts, and no others" {
   var tiling = split_twice()
-  tiling.map([:nw], person("ann"))
+  expect tiling.map([:nw], person("ann"), 0)
   for quarters, square in tiling.squares {
-    expect square.mappers.has(person("ann")) == (quarters.size == 2)
+    expect square.has_mapper(person("ann")) == (quarters.size == 2)
   }
 }
 
 test "imagery outdates each square that it touches, even in part" {
   var tiling = split_twice()
-  tiling.map([], person("ann"))
+  _ = tiling.map([], person("ann"), 0)
   tiling.add_imagery([:nw], day(2))
   tiling.add_imagery([:se, :se], day(2))
   for quarters, square in tiling.squares {

@@ -1,0 +1,36 @@
+// The approvals that one volunteer holds credit for, and the pieces of their work that those count
+// for.
+import ./square { Piece }
+import ./volunteer { Volunteer }
+
+pub data Credit { reviewer: Volunteer, piece: Piece }
+
+// Standing is looked up for every verdict, so each piece's credits are counted as they come and go.
+pub type Credits { pub readonly by_approval: Map<Int, Credit>, per_piece: Map<Piece, Size> }
+
+pub fn Credits.new() -> Credits { Credits { by_approval: Map(), per_piece: Map() } }
+
+// Counts the pieces that have at least one credit.
+pub fn Credits.approved_pieces(self) -> Size { @per_piece.size }
+
+pub fn Credits.add(edit self, approval: Int, credit: Credit) {
+  proved require not @by_approval.has(approval)
+
+  @by_approval[approval] = credit
+  @per_piece.get_or_insert(credit.piece, 0) += 1
+}
+
+// The credit may be gone already, as when a second quarter of an approved square is rejected.
+pub fn Credits.take_back(edit self, approval: Int) {
+  credit = @by_approval.swap_remove(approval) else return
+  @per_piece[credit.piece] -= 1
+  if @per_piece[credit.piece] == 0 { @per_piece.swap_remove(credit.piece) }
+}
+
+pub fn Credits.take_back_from(edit self, reviewer: Volunteer) {
+  given = @by_approval.filter_map((approval, credit) => {
+    if credit.reviewer == reviewer { approval } else { none }
+  })
+
+  for approval in given { @take_back(approval) }
+}
