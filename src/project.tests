@@ -1,4 +1,6 @@
 import random
+import ./coverage
+import ./formats
 import ./fixtures { block, day, person, square_id }
 
 // Two approvals promote, and two overturns demote. The area is A1 to D1, and A2.
@@ -191,6 +193,21 @@ test "imagery ends an approval exactly if some spot of the square had only older
         == specks.filter(speck => speck.starts_with(name)).map(speck => dates[speck]).min()
     }
   }
+}
+
+const example_setup: Str = embed "../example/setup.json"
+
+test "a mistyped year is refused, so later pictures still end stale work" {
+  var project = Project.new(formats.read_setup(example_setup))
+  lines = [
+    "imagery A1 taken 2203-02-21T09:00:00Z",
+    "mapped A1 by Ann",
+    "approved A1 by Sue",
+    "imagery A1 taken 2023-03-01T09:00:00Z",
+  ]
+  refusals = project.replay(lines.map(line => formats.read_event(line) else panic("it's an event")))
+  expect coverage.share(project, :trusted).percent() == "0.00%"
+  expect refusals.map(refusal => refusal is not none) == [true, false, false, false]
 }
 
 test "a replay goes on past a refusal" {
