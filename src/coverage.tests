@@ -4,12 +4,14 @@ import ./project { Setup }
 import ./standing { Rules }
 
 fn project_of(area: Str) -> Project {
-  Project.new(Setup {
+  setup = Setup {
     area: [block(area)],
     imagery_taken: day(0),
     first_reviewers: [person("rex")],
     rules: Rules { approvals_to_promote: 1, overturns_to_demote: 1 },
-  })
+  }
+
+  Project.new(setup, day(99))
 }
 
 fn trust(edit project: Project, id: SquareId) {

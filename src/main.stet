@@ -60,7 +60,7 @@ fn load(setup_file: cli.File, log_file: cli.FileOrDash) -> Project {
     }
   })
 
-  var state = Project.new(setup)
+  var state = Project.new(setup, now)
   for at, outcome in state.replay(events) {
     if outcome is some(refusal) {
       io.print_error("line {line_numbers[at]} refused: {refusal.message}")

@@ -408,12 +408,14 @@ fn compare(seed: u64) -> Model {
 
   cells = ["A1", "B1", "A2", "B2", "A3", "B3"]
   var model = Model { rules, plots: cells.map(name => Plot { name }) }
-  var real = Project.new(Setup {
+  setup = Setup {
     area: [block("A1:B3")],
     imagery_taken: day(0),
     first_reviewers: appointed.map(name => person(name)),
     rules,
-  })
+  }
+
+  var real = Project.new(setup, day(99))
 
   for number in 0..300 {
     step = random_step(edit rng, model, number)

@@ -37,6 +37,7 @@ pub table Refusal  | message: Str {
 pub type Project {
   pub readonly cells: Map<Cell, Tiling>,
   pub readonly roster: Roster,
+  pub readonly present: Moment,  // The time that the caller gave last.
   pub readonly last_worked: Map<Volunteer, Cell> = Map(),
   pieces: Map<Volunteer, Size> = Map(),  // Unlike a record, these counts outlast a demotion.
   approvals_given: Size = 0,
@@ -55,7 +56,8 @@ pub type Project {
     }
   }
 
-pub fn Project.new(setup: Setup) -> Project {
+pub fn Project.new(setup: Setup, present: Moment) -> Project {
+  claim if succeeds { result.present == present and result.has_no_future_imagery() }
   claim every cell: Cell {
     result.cells.has(cell) == setup.area.any(block => block.has(cell))
   }
@@ -105,7 +107,15 @@ pub fn Project.new(setup: Setup) -> Project {
 
   // This shows that there's at least one cell.
   prove setup.area[0].has(setup.area[0].first) and cells.has(setup.area[0].first)
-  Project { cells, roster: Roster.new(setup.rules, setup.first_reviewers) }
+  Project { cells, roster: Roster.new(setup.rules, setup.first_reviewers), present }
+}
+
+// The library reads no clock, so a caller that keeps running gives the time again as it goes on.
+// An earlier time is taken too, since it may correct a wrong one.
+pub fn Project.set_present(edit self, present: Moment) {
+  claim identical(self, Project { ..old self, present })
+
+  @present = present
 }
 
 // Returns none unless it's a current square.
@@ -288,6 +298,10 @@ pub fn Project.apply(edit self, event: Event) {
       }
     }
   }
+
+  // No ground gets a date that would make real pictures look old.
+  claim @present == before.present
+  claim if before.has_no_future_imagery() { @has_no_future_imagery() }
 
   claim carries_out_demotions(before, self)
   claim if succeeds { keeps_score(before, event, self) }
@@ -510,6 +524,14 @@ spec fn shares_ground(region: Region, id: SquareId) -> Bool {
 // Whether all of this ground has pictures from that date or later.
 spec fn Project.has_imagery(self, id: SquareId, date: Moment) -> Bool {
   @cells.get(id.cell) is some(tiling) and tiling.imagery.covers(id.quarters, date)
+}
+
+spec fn Project.has_no_future_imagery(self) -> Bool {
+  every id: SquareId {
+    every date: Moment {
+      if @has_imagery(id, date) { date <= @present }
+    }
+  }
 }
 
 // Whether a picture shows some of this square, and is newer there than the pictures so far.

@@ -1,17 +1,20 @@
 import random
+import time
 import ./coverage
 import ./formats
 import ./fixtures { block, day, person, square_id }
 
 // Two approvals promote, and two overturns demote. The area is A1 to D1, and A2.
-fn new_project() -> Project {
-  Project.new(Setup {
+fn new_setup() -> Setup {
+  Setup {
     area: [block("A1:D1"), block("A1:A2")],
     imagery_taken: day(5),
     first_reviewers: [person("rex"), person("sue")],
     rules: Rules { approvals_to_promote: 2, overturns_to_demote: 2 },
-  })
+  }
 }
+
+fn new_project() -> Project { Project.new(new_setup(), day(99)) }
 
 fn Project.maps(edit self, name: Str, squares: Str) {
   for square in squares.words() { @apply(:mapped(square_id(square), person(name))) }
@@ -198,7 +201,8 @@ test "imagery ends an approval exactly if some spot of the square had only older
 const example_setup: Str = embed "../example/setup.json"
 
 test "a mistyped year is refused, so later pictures still end stale work" {
-  var project = Project.new(formats.read_setup(example_setup))
+  present = time.parse("2023-03-02T09:00:00Z") else panic("it's a time")
+  var project = Project.new(formats.read_setup(example_setup), present)
   lines = [
     "imagery A1 taken 2203-02-21T09:00:00Z",
     "mapped A1 by Ann",
@@ -208,6 +212,17 @@ test "a mistyped year is refused, so later pictures still end stale work" {
   refusals = project.replay(lines.map(line => formats.read_event(line) else panic("it's an event")))
   expect coverage.share(project, :trusted).percent() == "0.00%"
   expect refusals.map(refusal => refusal is not none) == [true, false, false, false]
+}
+
+test "imagery is accepted up to the time that was given last, and no later" {
+  var project = Project.new(new_setup(), day(7))
+  region = Region.read(each("A1", "A1.nw", "A1:Z9")) else panic("it's a place")
+  for present in [day(7), day(9), day(8)] {
+    project.set_present(present)
+    for taken in [present + 1ms, present - 1ms, present] {
+      expect (project.replay([:imagery(region, taken)]) == [none]) == (taken <= present)
+    }
+  }
 }
 
 test "a replay goes on past a refusal" {

@@ -5,13 +5,14 @@ import ./standing { Rules }
 // Ann has mapped A1 to D1, and they're trusted, waiting, rejected and outdated in that order.
 // Nobody has touched E1 to G1. Only Rex and Sue may review.
 fn under_way() -> Project {
-  var project = Project.new(Setup {
+  setup = Setup {
     area: [block("A1:G1")],
     imagery_taken: day(0),
     first_reviewers: [person("rex"), person("sue")],
     rules: Rules { approvals_to_promote: 9, overturns_to_demote: 9 },
-  })
+  }
 
+  var project = Project.new(setup, day(99))
   for name in ["A1", "B1", "C1", "D1"] { project.apply(:mapped(square_id(name), person("ann"))) }
   project.apply(:approved(square_id("A1"), person("rex")))
   project.apply(:rejected(square_id("C1"), person("rex")))
