@@ -20,9 +20,6 @@ SPEC.md is a short brief, so these were decided here. The owner may want another
   would be safer, but then a refused line would change something.
 - **Should the area have a limit?** It has none, and each cell takes about 400 bytes. A mistyped
   block such as A1:XFD1048576 uses up the machine's memory within seconds, with no message.
-- **Should the library refuse imagery from the future?** Only the command does, since the library has
-  no clock. For another caller, one mistyped year makes all later pictures of that ground look old,
-  and stale approvals stay trusted. `apply` could take the time as an argument.
 
 ## Rules that must always hold
 1. Nobody approves a square that they mapped, or a part of one that they mapped, however many
@@ -38,6 +35,7 @@ SPEC.md is a short brief, so these were decided here. The owner may want another
 9. Nobody is promoted or demoted except by another qualified reviewer's verdict.
 10. Nobody's `approved` is more than the number of their pieces of work, however their squares are
     split or mapped again.
+11. The library never accepts imagery that's dated later than the present time that it was given.
 
 ## Other rules
 **Squares**
@@ -56,7 +54,9 @@ SPEC.md is a short brief, so these were decided here. The owner may want another
 - Newer imagery of part of a square outdates all of it, and splitting it afterward doesn't undo that.
 - The date that's printed for a square is that of the spot whose newest pictures are oldest.
 - Outdated work costs its mapper and its reviewer nothing.
-- The command stops at imagery that's dated in the future.
+- The present is the time that the library's caller gave last, even if that's earlier than the one
+  before. Imagery dated exactly then is accepted, and what was accepted earlier stays.
+- The command stops at imagery that's dated in the future, even if it's outside the area.
 
 **Standing**
 - Names are the same whatever their case or spacing, and are printed in lower case. Characters that

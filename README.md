@@ -69,7 +69,7 @@ import ./suggestions
 const setup: [u8] = embed "../example/setup.json"
 
 fn main() {
-  var state = Project.new(formats.read_setup(setup))
+  var state = Project.new(formats.read_setup(setup), Clock.now())
   for line in ["mapped A1 by Ann", "approved A1 by Ann", "approved A1 by Sue"] {
     event = formats.read_event(line) else continue
     state.apply(event) catch refusal { Console.print(refusal.message) }
@@ -81,6 +81,10 @@ fn main() {
   }
 }
 ```
+
+The library reads no clock. `Project.new` takes the present time, and a caller that keeps running
+gives it again by `state.set_present(Clock.now())`. Imagery that's dated later is refused, in the
+setup by a `BadSetup`, and in an event by a `Refusal`.
 
 ## What's proved
 These hold for every setup and every sequence of events. The proofs cover the library, from the
@@ -126,8 +130,7 @@ about `apply`. That `replay`, which the command uses, hands it every event is on
   Which squares come first, and sharing them out, is only tested.
 
 ## What's checked at run time
-The proofs are about calls that return, and don't rule out a panic. The command refuses imagery
-that's dated in the future, and the library doesn't.
+The proofs are about calls that return, and don't rule out a panic.
 
 ## What's only tested
 A slow, separate model follows 100 fixed random logs, and more from generated seeds. After every

@@ -4,7 +4,7 @@ import io
 import json
 import system
 import ./formats
-import ./project { Event, Project }
+import ./project { Event, Project, Refusal }
 import ./reports
 import ./volunteer { Volunteer }
 
@@ -30,17 +30,15 @@ Offers is cli.Cli { count as "-n --count" }
 // An input that was read, but makes no sense.
 type BadInput { message: Text }
 
-// Nothing is reported from a log with an unreadable line, since that line may have ended an
-// approval.
+// Nothing is reported from a log with an unreadable line or a mistyped date, since that line may
+// have ended an approval.
 fn load(setup_file: cli.File, log_file: cli.FileOrDash) -> Project {
   setup = formats.read_setup(io.read(setup_file.path())) catch json.Error(why) {
     fail BadInput { message: "{setup_file}: {why}" }
   }
 
-  // A mistyped year would make all the real imagery after it look old, and keep stale approvals.
-  now = Clock.now()
-  if setup.imagery_taken > now {
-    fail BadInput { message: "{setup_file}: imagery_taken is in the future" }
+  var state = Project.new(setup, Clock.now()) catch bad {
+    fail BadInput { message: "{setup_file}: {bad.message}" }
   }
 
   var events = List<Event>(), line_numbers = List<Int>(), line_number = 0
@@ -51,8 +49,8 @@ fn load(setup_file: cli.File, log_file: cli.FileOrDash) -> Project {
     }
 
     if found is some(event) {
-      if event is :imagery(_, taken) and taken > now {
-        fail BadInput { message: "line {line_number}: that time is in the future" }
+      if event is :imagery(_, taken) and state.is_future(taken) {
+        fail BadInput { message: "line {line_number}: {Refusal.future_imagery.message}" }
       }
 
       events.push(event)
@@ -60,7 +58,6 @@ fn load(setup_file: cli.File, log_file: cli.FileOrDash) -> Project {
     }
   })
 
-  var state = Project.new(setup, now)
   for at, outcome in state.replay(events) {
     if outcome is some(refusal) {
       io.print_error("line {line_numbers[at]} refused: {refusal.message}")

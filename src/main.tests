@@ -296,12 +296,18 @@ test "a log whose lines end in a lone CR stops the report" with scenarios {
 }
 
 test "imagery from the future stops the report" with scenarios {
+  place = each("A1", "Z99")  // It stops even for ground that's outside the area.
   with_tool(() => {
-    expect run_command("report setup -", input: "imagery A1 taken 2203-02-21T09:00:00Z")
-      == CommandResult {
-        exit_code: 1,
-        stderr: "square-review: line 1: that time is in the future\n",
-      }
+    input = """
+      imagery {place} taken 2203-02-21T09:00:00Z
+      mapped A1 by Ann
+      approved A1 by Sue
+      imagery A1 taken 2023-03-01T09:00:00Z
+      """
+    expect run_command("report setup -", input) == CommandResult {
+      exit_code: 1,
+      stderr: "square-review: line 1: that time is in the future\n",
+    }
 
     write_file("setup", setup.replace("2023", "2203"))
     expect run_command("report setup log") == CommandResult {

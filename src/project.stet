@@ -17,6 +17,10 @@ pub data Setup {
 
 pub Setup is Json
 
+pub table BadSetup | message: Str {
+  future_imagery   | "imagery_taken is in the future"
+}
+
 pub type Event =
   | mapped(SquareId, Volunteer)
   | split(SquareId)
@@ -32,6 +36,7 @@ pub table Refusal  | message: Str {
   own_work         | "they mapped that square, or one that it was split from"
   nothing_to_judge | "that square has to be mapped first"
   already_approved | "that square is already approved"
+  future_imagery   | "that time is in the future"
 }
 
 pub type Project {
@@ -56,30 +61,40 @@ pub type Project {
     }
   }
 
+// Takes the present time from its caller. It may fail with a BadSetup.
 pub fn Project.new(setup: Setup, present: Moment) -> Project {
+  claim fails == (setup.imagery_taken > present)
   claim if succeeds { result.present == present and result.has_no_future_imagery() }
-  claim every cell: Cell {
-    result.cells.has(cell) == setup.area.any(block => block.has(cell))
+  claim if succeeds {
+    every cell: Cell {
+      result.cells.has(cell) == setup.area.any(block => block.has(cell))
+    }
   }
 
   claim every id: SquareId {
-    if result.square(id) is some(square) {
+    if succeeds and result.square(id) is some(square) {
       square.status is :unmapped and square.mappers.is_empty()
     }
   }
 
-  claim every id: SquareId {
-    every date: Moment {
-      result.has_imagery(id, date) == (result.cells.has(id.cell) and date <= setup.imagery_taken)
+  claim if succeeds {
+    every id: SquareId {
+      every date: Moment {
+        result.has_imagery(id, date) == (result.cells.has(id.cell) and date <= setup.imagery_taken)
+      }
     }
   }
 
-  claim result.roster.rules == setup.rules
-  claim every volunteer: Volunteer {
-    is_appointed = setup.first_reviewers.has(volunteer)
-    result.roster.is_qualified(volunteer) == is_appointed
-      and result.roster.record_of(volunteer) == Record { is_appointed }
+  claim if succeeds { result.roster.rules == setup.rules }
+  claim if succeeds {
+    every volunteer: Volunteer {
+      is_appointed = setup.first_reviewers.has(volunteer)
+      result.roster.is_qualified(volunteer) == is_appointed
+        and result.roster.record_of(volunteer) == Record { is_appointed }
+    }
   }
+
+  if setup.imagery_taken > present { fail BadSetup.future_imagery }
 
   var cells = Map<Cell, Tiling>()
   fresh = Tiling.new(setup.imagery_taken)
@@ -147,9 +162,13 @@ pub fn Project.refusal(self, event: Event) -> Refusal? {
     :approved(id, reviewer) => @review_refusal(id, reviewer)
       else if @square(id)?.status is some(:approved(_)) { :already_approved } else { none }
     :rejected(id, reviewer) => @review_refusal(id, reviewer)
+    :imagery(_, taken) if @is_future(taken) => :future_imagery
     :imagery(region, _) => if @touches(region) { none } else { :outside_area }
   }
 }
+
+// A mistyped year would make all the real imagery after it look old, and keep stale approvals.
+pub fn Project.is_future(self, taken: Moment) -> Bool { taken > @present }
 
 fn Project.why_not_current(self, id: SquareId) -> Refusal? {
   tiling = @cells.get(id.cell) else return :outside_area
@@ -262,6 +281,7 @@ pub fn Project.apply(edit self, event: Event) {
   // Newer imagery ends the work on every square that it touches, and only mapping brings it back.
   claim every id: SquareId {
     if event is :imagery(region, taken)
+        and taken <= before.present
         and before.square(id) is not none
         and before.is_newer(region, taken, id) {
       @square(id) is some(now) and not is_traced(now)
@@ -282,7 +302,7 @@ pub fn Project.apply(edit self, event: Event) {
           or (event is :imagery(region, taken)
             and before.cells.has(id.cell)
             and covers(region, id)
-            and date <= taken) {
+            and date <= taken <= before.present) {
         @has_imagery(id, date)
       }
     }
@@ -299,7 +319,8 @@ pub fn Project.apply(edit self, event: Event) {
     }
   }
 
-  // No ground gets a date that would make real pictures look old.
+  // Imagery from the future is refused, so no ground gets a date that makes real pictures look old.
+  claim if event is :imagery(_, taken) and taken > before.present { fails }
   claim @present == before.present
   claim if before.has_no_future_imagery() { @has_no_future_imagery() }
 

@@ -211,7 +211,7 @@ test "a mistyped year is refused, so later pictures still end stale work" {
   ]
   refusals = project.replay(lines.map(line => formats.read_event(line) else panic("it's an event")))
   expect coverage.share(project, :trusted).percent() == "0.00%"
-  expect refusals.map(refusal => refusal is not none) == [true, false, false, false]
+  expect refusals == [:future_imagery, none, none, none]
 }
 
 test "imagery is accepted up to the time that was given last, and no later" {
@@ -223,6 +223,11 @@ test "imagery is accepted up to the time that was given last, and no later" {
       expect (project.replay([:imagery(region, taken)]) == [none]) == (taken <= present)
     }
   }
+}
+
+test "a setup's imagery can be from the present time, and no later" {
+  expect Project.new(new_setup(), day(5)).imagery_of(square_id("A1")) == day(5)
+  expect Project.new(new_setup(), day(5) - 1ms) fails :future_imagery
 }
 
 test "a replay goes on past a refusal" {
