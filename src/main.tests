@@ -276,6 +276,14 @@ test "a mistake in the setup is explained" with scenarios {
   })
 }
 
+test "an area of more than a million cells is refused" with scenarios {
+  stderr = "square-review: setup: the area's blocks add up to more than 1,000,000 cells\n"
+  with_tool(() => {
+    write_file("setup", setup_of(["A1:A500000", "A1:A500001"]))
+    expect run_command("report setup -") == CommandResult { exit_code: 1, stderr }
+  })
+}
+
 test "a line that can't be read stops the report" with scenarios {
   with_tool(() => {
     expect run_command("report setup -", input: "split A1\r\n\r\nimagery A1 taken today\r\n")
