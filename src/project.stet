@@ -63,7 +63,7 @@ pub type Project {
 
 // Takes the present time from its caller. It may fail with a BadSetup.
 pub fn Project.new(setup: Setup, present: Moment) -> Project {
-  claim fails == (setup.imagery_taken > present)
+  claim fails == (setup.imagery_taken > present or cells_named(setup.area) > 1_000_000)
   claim if succeeds { result.present == present and result.has_no_future_imagery() }
   claim if succeeds {
     every cell: Cell {
@@ -521,6 +521,13 @@ pub spec fn has_no_repeats(squares: [(SquareId, read Square)]) -> Bool {
   every later in 0..squares.size {
     every earlier in 0..later { squares[earlier].0 != squares[later].0 }
   }
+}
+
+// A cell counts once for each block that has it.
+spec fn cells_named(blocks: [Block]) -> Int {
+  blocks.sum(block => {
+    (block.last.column - block.first.column + 1) * (block.last.row - block.first.row + 1)
+  })
 }
 
 spec fn is_within(inner: SquareId, outer: SquareId) -> Bool {
