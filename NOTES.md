@@ -18,8 +18,6 @@ SPEC.md is a short brief, so these were decided here. The owner may want another
 - **Should refused mapping bar its mapper?** It doesn't. If Rex maps A1.nw before the log has split
   A1, his line is refused with a warning, and he may later approve Ann's work there. Barring him
   would be safer, but then a refused line would change something.
-- **Should the area have a limit?** It has none, and each cell takes about 400 bytes. A mistyped
-  block such as A1:XFD1048576 uses up the machine's memory within seconds, with no message.
 
 ## Rules that must always hold
 1. Nobody approves a square that they mapped, or a part of one that they mapped, however many

@@ -34,7 +34,7 @@ command line or a file that can't be read, and 3 if the report couldn't be writt
 
 | Field | Meaning |
 |-|-|
-| `area` | Cells and blocks of cells, named as in a spreadsheet: `B3`, `A1:D2` |
+| `area` | Cells and blocks of cells, named as in a spreadsheet: `B3`, `A1:D2`. They may add up to 1,000,000 cells, counting a cell once for each block that has it |
 | `imagery_taken` | When the first pictures were taken |
 | `first_reviewers` | Who may review from the start |
 | `rules.approvals_to_promote` | A volunteer may review while this many pieces of their work are approved, |
@@ -47,9 +47,9 @@ mapping it again makes no more pieces. The report's `approved` counts those that
 credit.
 
 **The log** has one event on each line, oldest first, and `-` reads it from standard input. Lines
-end in LF or CR LF. A square's quarters are nw, ne, sw and se. Imagery covers a square or a block.
-A `#` starts a comment. After a name it needs a space on both sides, and inside a name on neither,
-as in `Team#2`.
+end in LF or CR LF. A square's quarters are nw, ne, sw and se. Imagery covers a square, or a block
+of any size. A `#` starts a comment. After a name it needs a space on both sides, and inside a name
+on neither, as in `Team#2`.
 
     mapped B2 by Ann Lee
     split B2
@@ -84,7 +84,7 @@ fn main() {
 
 The library reads no clock. `Project.new` takes the present time, and a caller that keeps running
 gives it again by `state.set_present(Clock.now())`. Imagery that's dated later is refused, in the
-setup by a `BadSetup`, and in an event by a `Refusal`.
+setup by a `BadSetup`, and in an event by a `Refusal`. An area over the limit is a `BadSetup` too.
 
 ## What's proved
 These hold for every setup and every sequence of events. The proofs cover the library, from the

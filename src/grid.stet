@@ -25,10 +25,12 @@ pub fn Block.has(self, cell: Cell) -> Bool {
   @first.column <= cell.column <= @last.column and @first.row <= cell.row <= @last.row
 }
 
+pub fn Block.width(self) -> Int { @last.column - @first.column + 1 }
+
+pub fn Block.height(self) -> Int { @last.row - @first.row + 1 }
+
 // It divides, since the count of a huge block's cells wouldn't fit in an Int.
-pub fn Block.has_at_most(self, cells: Size) -> Bool {
-  @last.column - @first.column + 1 <= cells / (@last.row - @first.row + 1)
-}
+pub fn Block.has_at_most(self, cells: Size) -> Bool { @width() <= cells / @height() }
 
 // Lists the cells row by row.
 pub fn Block.cells(self) -> List<Cell> {

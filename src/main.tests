@@ -278,9 +278,18 @@ test "a mistake in the setup is explained" with scenarios {
 
 test "an area of more than a million cells is refused" with scenarios {
   stderr = "square-review: setup: the area's blocks add up to more than 1,000,000 cells\n"
+  area = each("A1:A500000 A1:A500001", "A1:XFD1048576", "A1 A1:ZZZZZZZZZZZZZ9223372036854775807")
   with_tool(() => {
-    write_file("setup", setup_of(["A1:A500000", "A1:A500001"]))
+    write_file("setup", setup_of(area.words().map(name => copy name)))
     expect run_command("report setup -") == CommandResult { exit_code: 1, stderr }
+  })
+}
+
+test "blocks that add up to just a million cells are accepted" with scenarios {
+  set_time_limit(120s)
+  with_tool(() => {
+    write_file("setup", setup_of(["A1:A500000", "A1:A500000"]))
+    expect run_command("next setup - Ann -n 1") == CommandResult { stdout: "ann  map A1\n" }
   })
 }
 

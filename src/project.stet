@@ -17,8 +17,11 @@ pub data Setup {
 
 pub Setup is Json
 
+const max_cells = 1_000_000  // The owner set this limit, and BadSetup's message repeats it.
+
 pub table BadSetup | message: Str {
   future_imagery   | "imagery_taken is in the future"
+  too_many_cells   | "the area's blocks add up to more than 1,000,000 cells"
 }
 
 pub type Event =
@@ -95,6 +98,7 @@ pub fn Project.new(setup: Setup, present: Moment) -> Project {
   }
 
   if setup.imagery_taken > present { fail BadSetup.future_imagery }
+  if not is_within_limit(setup.area) { fail BadSetup.too_many_cells }
 
   var cells = Map<Cell, Tiling>()
   fresh = Tiling.new(setup.imagery_taken)
@@ -123,6 +127,19 @@ pub fn Project.new(setup: Setup, present: Moment) -> Project {
   // This shows that there's at least one cell.
   prove setup.area[0].has(setup.area[0].first) and cells.has(setup.area[0].first)
   Project { cells, roster: Roster.new(setup.rules, setup.first_reviewers), present }
+}
+
+// It lists no cells, so even a vast block is refused at once.
+fn is_within_limit(area: [Block]) -> Bool {
+  claim result == (cells_named(area) <= max_cells)
+
+  var room: Size = max_cells
+  for block in area {
+    if not block.has_at_most(room) { return false }
+    room -= block.width() * block.height()
+  }
+
+  true
 }
 
 // The library reads no clock, so a caller that keeps running gives the time again as it goes on.

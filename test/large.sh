@@ -45,3 +45,8 @@ test "$(wc -l < out)" -eq 100001
 
 "$PROGRAM" next setup.json log sue -n 1 > out
 echo 'sue  review S1999' | diff - out
+
+# The largest area that's allowed.
+sed 's/A1:T2000/A1:T50000/' setup.json > largest.json
+"$PROGRAM" report largest.json /dev/null > out
+grep -q '^unmapped  *100.00%  *1000000$' out
