@@ -31,6 +31,10 @@ expect_text err 'line 2 refused: they mapped that square'
 if [ -c /dev/full ]; then
   expect_exit 3 sh -c '"$PROGRAM" report setup.json log > /dev/full'
   expect_text err 'output was lost'
+
+  echo 'approved A1 by Sue' > refused
+  expect_exit 3 sh -c '"$PROGRAM" report setup.json refused 2> /dev/full'
+  expect_text out 'unmapped         100.00%'
 fi
 
 echo 'traced A1' >> log
