@@ -35,6 +35,22 @@ if [ -c /dev/full ]; then
   echo 'approved A1 by Sue' > refused
   expect_exit 3 sh -c '"$PROGRAM" report setup.json refused 2> /dev/full'
   expect_text out 'unmapped         100.00%'
+
+  # Each command exits with 0 just if all that it had to say was written, and prints what it can.
+  : > empty
+  for command in 'report setup.json -' 'squares setup.json -' 'next setup.json - ann'; do
+    for input in empty log; do
+      expect_exit 0 "$PROGRAM" $command < $input
+      mv out printed
+      mv err warned
+      if [ -s warned ]; then code_if_full=3; else code_if_full=0; fi
+      expect_exit $code_if_full sh -c '"$PROGRAM" "$@" 2> /dev/full' - $command < $input
+      cmp out printed
+      expect_exit 3 sh -c '"$PROGRAM" "$@" > /dev/full' - $command < $input
+      grep -v 'output was lost' err | cmp - warned
+      expect_exit 3 sh -c '"$PROGRAM" "$@" > /dev/full 2> /dev/full' - $command < $input
+    done
+  done
 fi
 
 echo 'traced A1' >> log
