@@ -28,7 +28,8 @@ The first prints this, and lists the log's two refused lines on standard error:
 
 Shares are of the area, and are rounded down. A line that breaks a rule is refused, and the report
 goes on. The exit code is 1, with no report, if the setup or a line makes no sense, 2 for a wrong
-command line or a file that can't be read, and 3 if the report couldn't be written.
+command line or a file that can't be read, and 3 if the report or a refusal couldn't be written.
+The report is still printed if only refusals were lost.
 
 **The setup** is JSON, as in [example/setup.json](example/setup.json).
 

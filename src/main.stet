@@ -3,6 +3,7 @@ import cli
 import io
 import json
 import system
+import unix { Stderr }
 import ./formats
 import ./project { Event, Project, Refusal }
 import ./reports
@@ -30,9 +31,12 @@ Offers is cli.Cli { count as "-n --count" }
 // An input that was read, but makes no sense.
 type BadInput { message: Text }
 
+// The project at the end of the log, and a line of text for each event that was refused.
+data Replay { state: Project, refusals: Text }
+
 // Nothing is reported from a log with an unreadable line or a mistyped date, since that line may
 // have ended an approval.
-fn load(setup_file: cli.File, log_file: cli.FileOrDash) -> Project {
+fn load(setup_file: cli.File, log_file: cli.FileOrDash) -> Replay {
   setup = formats.read_setup(io.read(setup_file.path())) catch json.Error(why) {
     fail BadInput { message: "{setup_file}: {why}" }
   }
@@ -58,20 +62,21 @@ fn load(setup_file: cli.File, log_file: cli.FileOrDash) -> Project {
     }
   })
 
+  var refusals = ""
   for at, outcome in state.replay(events) {
     if outcome is some(refusal) {
-      io.print_error("line {line_numbers[at]} refused: {refusal.message}")
+      refusals.add("line {line_numbers[at]} refused: {refusal.message}\n")
     }
   }
 
-  state
+  Replay { state, refusals }
 }
 
-fn run(command: Command) -> Text {
+fn answer(command: Command, state: Project) -> Text {
   match command {
-    :report(setup, log, offers) => reports.overview(load(setup, log), offers.count)
-    :squares(setup, log) => reports.square_table(load(setup, log))
-    :next(setup, log, names, offers) => reports.next_table(load(setup, log), names, offers.count)
+    :report(_, _, offers) => reports.overview(state, offers.count)
+    :squares(_, _) => reports.square_table(state)
+    :next(_, _, names, offers) => reports.next_table(state, names, offers.count)
   }
 }
 
@@ -81,13 +86,20 @@ fn report_error(exit_code: u8, message: Str) -> u8 {
 
 fn main() -> u8 {
   options = cli.read<Options>("square-review") catch e { return cli.report(e) }
-  output = run(options.command) catch e {
+  (setup, log) = match options.command {
+    :report(setup, log, _) | :squares(setup, log) | :next(setup, log, _, _) => (setup, log)
+  }
+
+  replay = load(setup, log) catch e {
     return match e {
       BadInput(bad) => report_error(1, bad.message)
       io.Error(why) => report_error(2, "{why}")
     }
   }
 
+  // `io.print_error` wouldn't say if they were lost.
+  are_refusals_lost = not replay.refusals.is_empty() and Stderr.write(replay.refusals) is :failed(_)
+  output = answer(options.command, replay.state)
   io.with_stdout(add => add(output)) catch e { return report_error(3, "output was lost: {e}") }
-  0
+  if are_refusals_lost { 3 } else { 0 }
 }
