@@ -1,24 +1,5 @@
 # Notes
 
-## Open questions
-SPEC.md is a short brief, so these were decided here. The owner may want another answer.
-
-- **What is "the time" of an approval?** Its place in the log. Lines carry no clock time, and work
-  is taken to be done on the newest imagery that the log has given for that square so far.
-- **Who reviews first?** Standing is earned through approvals, so the coordinator names the first
-  reviewers. They can be demoted like anyone else.
-- **What is an overturn?** Another qualified reviewer rejects a square that was approved. One
-  rejection is enough, and there's no appeal.
-- **Does a demotion spread?** People who were promoted on the demoted reviewer's approvals lose that
-  credit, and may lose their standing. What they approved while they were qualified still counts.
-- **Should volunteers be registered?** They aren't, so any slip in a name makes a new volunteer, whose
-  work the real one may approve. That includes "rex" with a Cyrillic е, "Rex (again)", and two lines
-  run together. The other way round, Sıla and Sila are one volunteer, and share their standing. A
-  list of names in the setup would stop the slips, but a newcomer would have to be added first.
-- **Should refused mapping bar its mapper?** It doesn't. If Rex maps A1.nw before the log has split
-  A1, his line is refused with a warning, and he may later approve Ann's work there. Barring him
-  would be safer, but then a refused line would change something.
-
 ## Rules that must always hold
 1. Nobody approves a square that they mapped, or a part of one that they mapped, however many
    splits, rejections or new pictures came between.
@@ -42,11 +23,13 @@ SPEC.md is a short brief, so these were decided here. The owner may want another
 - Mapping is accepted in any state. It sends even an approved square for review again, and the
   latest mapper gets the verdict.
 - Mapping a square that has been split maps all of its parts. Reviewing or splitting it is refused.
-- Work on a quarter that no split has made yet is refused.
+- Work on a quarter that no split has made yet is refused. A refused mapping bars nobody.
 - A mapper can't reject their own square either. Newer imagery doesn't lift either bar.
 - A rejected or outdated square has to be mapped again before it's reviewed. A reopened one doesn't.
 
 **Imagery**
+- An approval's time is its place in the log. Work is taken to be done on the newest imagery that
+  the log has given for that square so far.
 - Imagery is newer if, on some spot that it shows, it was taken later than all the pictures so far.
   Older or equal imagery changes nothing, and so does the part of a block that's outside the area.
 - Newer imagery of part of a square outdates all of it, and splitting it afterward doesn't undo that.
@@ -60,9 +43,10 @@ SPEC.md is a short brief, so these were decided here. The owner may want another
 - Names are the same whatever their case or spacing, and are printed in lower case. Characters that
   can't be seen are left out, and wide letters, ligatures and curly apostrophes are made plain. The
   Turkish ı and İ both count as i, so that IŞIK is Işık. Other accents make a different name.
-- The log is trusted to say who did what, so one person with two names is two volunteers.
-- The first reviewers keep their standing until they're demoted. Others lose it whenever their
-  mapping falls short of the promotion rules, which reopens nothing.
+- Volunteers aren't registered, and the log is trusted to say who did what. So one person with two
+  names is two volunteers, even by a slip, or by a look-alike letter of another alphabet.
+- The coordinator names the first reviewers, who keep their standing until they're demoted. Others
+  lose it whenever their mapping falls short of the promotion rules, which reopens nothing.
 - The ground that a volunteer maps for the first time, in one accepted line, is one piece of their
   work. It stays that piece through splits, rejections, newer imagery, new mapping and a demotion.
   A line makes a piece of just the ground that's new to its mapper, and none if there isn't any.
@@ -70,9 +54,12 @@ SPEC.md is a short brief, so these were decided here. The owner may want another
   number of their pieces with at least one credit, and both promotion rules use it.
 - Each rejection counts once for the mapper, whatever the square's size or piece. Rejecting an
   approved square also takes back the credit for its approval.
-- An approval is overturned at most once, however many of its quarters are rejected. Rejecting one's
-  own approval isn't an overturn.
+- One rejection by another qualified reviewer overturns an approval, and there's no appeal. It's
+  overturned at most once, however many of its quarters are rejected. Rejecting one's own approval
+  isn't an overturn.
 - A demotion clears the reviewer's counts, and they can earn their standing again by mapping.
+- It also takes back the credits that they gave, so others may lose their standing. What those
+  others approved while they were qualified still counts.
 
 **Suggestions**
 - A volunteer's own rejected squares come first, and then squares that the fewest others were dealt.
