@@ -7,11 +7,20 @@ pub data Credit { reviewer: Volunteer, piece: Piece }
 
 // Standing is looked up for every verdict, so each piece's credits are counted as they come and go.
 pub type Credits { pub readonly by_approval: Map<Int, Credit>, per_piece: Map<Piece, Size> }
+  claim every piece: Piece {
+    (@per_piece.get(piece) else 0) == @by_approval.values().count(credit => credit.piece == piece)
+  }
+
+  claim every _, count in @per_piece { count > 0 }
 
 pub fn Credits.new() -> Credits { Credits { by_approval: Map(), per_piece: Map() } }
 
 // Counts the pieces that have at least one credit.
-pub fn Credits.approved_pieces(self) -> Size { @per_piece.size }
+pub fn Credits.approved_pieces(self) -> Size {
+  claim (result == 0) == @by_approval.is_empty()
+
+  @per_piece.size
+}
 
 pub fn Credits.add(edit self, approval: Int, credit: Credit) {
   proved require not @by_approval.has(approval)
@@ -22,15 +31,33 @@ pub fn Credits.add(edit self, approval: Int, credit: Credit) {
 
 // The credit may be gone already, as when a second quarter of an approved square is rejected.
 pub fn Credits.take_back(edit self, approval: Int) {
+  claim @approved_pieces() <= (old self).approved_pieces()
+  claim every other: Int {
+    @by_approval.get(other) == if other == approval { none } else { (old @by_approval).get(other) }
+  }
+
   credit = @by_approval.swap_remove(approval) else return
   @per_piece[credit.piece] -= 1
   if @per_piece[credit.piece] == 0 { @per_piece.swap_remove(credit.piece) }
 }
 
 pub fn Credits.take_back_from(edit self, reviewer: Volunteer) {
+  claim @approved_pieces() <= (old self).approved_pieces()
+  claim every approval: Int {
+    was = (old @by_approval).get(approval)
+    @by_approval.get(approval) == if was?.reviewer == reviewer { none } else { was }
+  }
+
   given = @by_approval.filter_map((approval, credit) => {
     if credit.reviewer == reviewer { approval } else { none }
   })
 
-  for approval in given { @take_back(approval) }
+  for at, approval in given {
+    invariant every other: Int {
+      was = (old @by_approval).get(other)
+      @by_approval.get(other) == if given[..at].has(other) { none } else { was }
+    }
+
+    @take_back(approval)
+  }
 }

@@ -43,10 +43,11 @@ pub fn Square.piece_of(self, volunteer: Volunteer) -> Piece? {
 // Mapping is a fact, so no status refuses it. If it did, the second of two people who traced a
 // square at once would be free to approve it. An approval doesn't cover tracing that came after it.
 pub fn Square.map(edit self, mapper: Volunteer, new_piece: Piece) {
-  @status = :mapped(mapper)
   if not @has_mapper(mapper) {
     @mappers.push(Mapper { volunteer: mapper, piece: new_piece })
   }
+
+  @status = :mapped(mapper)
 }
 
 pub fn Square.approve(edit self, approval: Approval) {
