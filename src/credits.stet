@@ -17,8 +17,17 @@ pub fn Credits.new() -> Credits { Credits { by_approval: Map(), per_piece: Map()
 
 // Counts the pieces that have at least one credit.
 pub fn Credits.approved_pieces(self) -> Size {
+  claim result == Set.of(@by_approval.values().map(credit => credit.piece)).size
   claim (result == 0) == @by_approval.is_empty()
 
+  // Each list is without repeats, and has all of the other's pieces.
+  spec credited = Set.of(@by_approval.values().map(credit => credit.piece)).keys()
+  prove every piece: Piece {
+    @per_piece.has(piece) == @by_approval.values().any(credit => credit.piece == piece)
+  }
+
+  proof pigeonhole(credited, piece => piece, @per_piece.keys())
+  proof pigeonhole(@per_piece.keys(), piece => piece, credited)
   @per_piece.size
 }
 
@@ -60,4 +69,11 @@ pub fn Credits.take_back_from(edit self, reviewer: Volunteer) {
 
     @take_back(approval)
   }
+}
+
+pub proof fn at_most_one_for_each_piece(credits: Credits, pieces: Size) {
+  require every _, credit in credits.by_approval { credit.piece < pieces }
+  claim credits.approved_pieces() <= pieces
+
+  pigeonhole_in_range(credits.per_piece.keys(), piece => piece, 0, pieces)
 }

@@ -1,9 +1,10 @@
 // The library's entry: a project, which folds a log of events into squares and standing.
 import json { Json }
+import ./credits { at_most_one_for_each_piece }
 import ./grid { Block, Cell, Quarter, Region, SquareId }
 import ./square { Approval, Piece, Square }
 import ./standing { Record, Roster, Rules }
-import ./tiling { Tiling }
+import ./tiling { Tiling, is_mapped_from }
 import ./volunteer { Volunteer }
 
 // What the coordinator decides before any work is done.
@@ -64,6 +65,29 @@ pub type Project {
     }
   }
 
+  // Each volunteer's ground and credits are in pieces that they've made, so the next number is new.
+  claim every volunteer: Volunteer {
+    every id: SquareId {
+      if @piece_at(id, volunteer) is some(piece) { piece < (@pieces.get(volunteer) else 0) }
+    }
+  }
+
+  claim every volunteer: Volunteer {
+    every number: Int {
+      if @roster.record_of(volunteer).credit(number) is some(credit) {
+        credit.piece < @pieces_of(volunteer)
+      }
+    }
+  }
+
+// However their squares are split or mapped again, nobody has more approved than they have pieces.
+pub proof fn approved_is_at_most_pieces(project: Project, volunteer: Volunteer) {
+  spec credits = project.roster.record_of(volunteer).credits
+  claim credits.approved_pieces() <= project.pieces_of(volunteer)
+
+  at_most_one_for_each_piece(credits, project.pieces_of(volunteer))
+}
+
 // Takes the present time from its caller. It may fail with a BadSetup.
 pub fn Project.new(setup: Setup, present: Moment) -> Project {
   claim fails == (setup.imagery_taken > present or cells_named(setup.area) > 1_000_000)
@@ -94,6 +118,7 @@ pub fn Project.new(setup: Setup, present: Moment) -> Project {
       is_appointed = setup.first_reviewers.has(volunteer)
       result.roster.is_qualified(volunteer) == is_appointed
         and result.roster.record_of(volunteer) == Record { is_appointed }
+        and result.pieces_of(volunteer) == 0
     }
   }
 
@@ -122,6 +147,11 @@ pub fn Project.new(setup: Setup, present: Moment) -> Project {
 
       cells[cell] = fresh
     }
+  }
+
+  // No ground is in anyone's piece yet.
+  prove every _, tiling in cells {
+    every _, square in tiling.squares { square.mappers.is_empty() }
   }
 
   // This shows that there's at least one cell.
@@ -251,6 +281,23 @@ pub fn Project.apply(edit self, event: Event) {
     }
   }
 
+  // A line makes one piece if any of its ground is new to its mapper, and nothing else makes one.
+  claim if succeeds and event is :mapped(ground, mapper) {
+    counts_pieces(before, ground, mapper, self)
+  } else {
+    identical(@pieces, before.pieces)
+  }
+
+  // That piece is all the new ground. Other ground stays in its piece, whatever happens to it.
+  claim every id: SquareId {
+    every volunteer: Volunteer {
+      if @piece_at(id, volunteer) is some(piece) {
+        before.square_or_parent(id) is some(was)
+          and piece == (was.piece_of(volunteer) else before.pieces_of(volunteer))
+      }
+    }
+  }
+
   // A square that's waiting is approved by any qualified reviewer who isn't barred, and nobody
   // else.
   claim if event is :approved(id, reviewer) {
@@ -367,18 +414,42 @@ pub fn Project.apply(edit self, event: Event) {
   if @refusal(event) is some(refusal) { fail refusal }
 
   match event {
-    :mapped(id, mapper) => {
-      new_piece = @pieces_of(mapper)
-      if @cells[id.cell].map(id.quarters, mapper, new_piece) { @pieces[mapper] = new_piece + 1 }
-      @roster.enroll(mapper)
-      @last_worked[mapper] = id.cell
+    :mapped(id, mapper) => @map(id, mapper)
+    :split(id) => {
+      @cells[id.cell].split(id.quarters)
+      prove every other: SquareId {
+        if @square(other) is some(now) { before.square(other) == now or before.square(id) == now }
+      }
     }
-    :split(id) => @cells[id.cell].split(id.quarters)
     :approved(id, reviewer) => @approve(id, reviewer)
     :rejected(id, reviewer) => @reject(id, reviewer)
     :imagery(:square(id), taken) => @cells[id.cell].add_imagery(id.quarters, taken)
     :imagery(:block(block), taken) => @cover_block(block, taken)
   }
+}
+
+fn Project.map(edit self, ground: SquareId, mapper: Volunteer) {
+  proved require @refusal(:mapped(ground, mapper)) is none
+  claim counts_pieces(old self, ground, mapper, self)
+  claim @roster.has_same_records((old self).roster)
+  claim every id: SquareId {
+    if (old self).square(id) is some(was) and is_within(id, ground) {
+      @square(id) is some(now) and is_mapped_from(now, was, mapper, (old self).pieces_of(mapper))
+    } else {
+      @square(id) == (old self).square(id)
+    }
+  }
+
+  new_piece = @pieces_of(mapper)
+  prove every quarters, square in @cells[ground.cell].squares {
+    @square(SquareId { cell: ground.cell, quarters }) == square
+  }
+
+  is_new = @cells[ground.cell].map(ground.quarters, mapper, new_piece)
+  prove is_new == (old self).has_new_ground(mapper, ground)
+  if is_new { @pieces[mapper] = new_piece + 1 }
+  @roster.enroll(mapper)
+  @last_worked[mapper] = ground.cell
 }
 
 fn Project.cover_block(edit self, block: Block, taken: Moment) {
@@ -642,8 +713,27 @@ spec fn Project.is_approved_by(self, id: SquareId, reviewer: Volunteer) -> Bool 
     and approval.reviewer == reviewer
 }
 
+spec fn counts_pieces(
+  before: Project,
+  ground: SquareId,
+  mapper: Volunteer,
+  after: Project,
+) -> Bool {
+  every volunteer: Volunteer {
+    is_new = volunteer == mapper and before.has_new_ground(mapper, ground)
+    after.pieces_of(volunteer) == before.pieces_of(volunteer) + if is_new { 1 } else { 0 }
+  }
+}
+
+spec fn Project.has_new_ground(self, volunteer: Volunteer, ground: SquareId) -> Bool {
+  opaque
+  any id: SquareId {
+    is_within(id, ground) and @square(id) is some(square) and not square.has_mapper(volunteer)
+  }
+}
+
 spec fn Project.piece_at(self, id: SquareId, volunteer: Volunteer) -> Piece? {
-  (try @square(id)).piece_of(volunteer)
+  (try @square_at(id.cell, id.quarters)).piece_of(volunteer)
 }
 
 spec fn Project.square_at(self, cell: Cell, quarters: [Quarter]) -> Square? {

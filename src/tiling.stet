@@ -143,6 +143,10 @@ pub fn Tiling.split(edit self, quarters: List<Quarter>) {
 // are new to the mapper make up `new_piece`, and it returns whether there were any.
 pub fn Tiling.map(edit self, quarters: [Quarter], mapper: Volunteer, new_piece: Piece) -> Bool {
   proved require @has_existed(quarters)
+  claim result == any current, was in old @squares {
+    quarters.is_prefix_of(current) and not was.has_mapper(mapper)
+  }
+
   claim every other: List<Quarter> { @squares.has(other) == (old @squares).has(other) }
   claim every current, now in @squares {
     was = (old @squares)[current]
@@ -205,7 +209,7 @@ pub fn Tiling.reopen(edit self, reviewer: Volunteer) {
   for _, edit square in @squares { square.reopen(reviewer) }
 }
 
-spec fn is_mapped_from(now: Square, was: Square, mapper: Volunteer, new_piece: Piece) -> Bool {
+pub spec fn is_mapped_from(now: Square, was: Square, mapper: Volunteer, new_piece: Piece) -> Bool {
   now.status == :mapped(mapper) and every each: Volunteer {
     is_new = each == mapper and not was.has_mapper(each)
     now.piece_of(each) == if is_new { new_piece } else { was.piece_of(each) }
