@@ -177,6 +177,7 @@ proof fn area_is_whole(project: Project, stage: Stage, depth: Size) {
       and (cell_area_at(cell.value, stage, depth) == specks_in(0, depth))
         == is_cell_at(cell.value, stage)
   } by {
+    // What holds for each cell holds for their sum.
     cell_area_is_whole(cell.value, stage, depth)
   }
 }

@@ -32,6 +32,8 @@ pub type Square {
 pub fn Square.new() -> Square { Square { status: :unmapped, mappers: [] } }
 
 pub fn Square.has_mapper(self, volunteer: Volunteer) -> Bool {
+  claim result == (@piece_of(volunteer) is not none)
+
   @mappers.any(mapper => mapper.volunteer == volunteer)
 }
 
