@@ -100,10 +100,14 @@ about `apply`. That `replay`, which the command uses, hands it every event is on
   barred, and by nobody else. The only other way to an approval is to inherit it in a split.
 - The current squares cover the area with no gap or overlap, and the area never changes. The list of
   squares has each of them once.
-- Imagery that's newer on any spot of a square ends its approval, and other imagery never does. The
-  square can't be approved until it's mapped again.
+- Accepted imagery that's newer on any spot of a square ends its approval, and other imagery never
+  does. The square can't be approved until it's mapped again.
 - Each spot keeps the date of its newest pictures, whenever it's split. A square's date is that of
   its oldest spot.
+- Imagery that's dated later than the present time that the library was last given is refused, in
+  the setup and in an event.
+- A project is refused exactly if its imagery is dated later than that, or its blocks add up to more
+  than 1,000,000 cells. That the refusal comes at once is only tested.
 - An approval ends only if its square is mapped again, rejected or outdated, or its reviewer is
   demoted. In a split, all four quarters keep it.
 - A refused event changes nothing.
@@ -112,6 +116,10 @@ about `apply`. That `replay`, which the command uses, hands it every event is on
 - At the start, just the first reviewers are qualified. After that, someone is qualified exactly if
   they're a first reviewer who has never been demoted, or their counts meet the promotion rules.
 - Only a verdict changes those counts, and it changes them as NOTES.md says under Standing.
+- A line makes one piece of work if it maps ground that's new to its mapper, and nothing else makes
+  one. That ground stays in that piece, however it's split or mapped again.
+- A volunteer's `approved` is the number of their pieces that hold a credit, and is never more than
+  the number of their pieces.
 - A reviewer is demoted exactly when an overturn takes them to the coordinator's limits. That leaves
   them with no standing and no approvals, and takes back the credit that they gave.
 - Nobody gains standing unless another qualified reviewer approves their mapping, and nobody is
@@ -146,7 +154,8 @@ of different alphabets that look alike are still different (see NOTES.md). Readi
 reasons for refusals and the exit codes have their own tests.
 
 test/large.sh runs each command on 100,000 squares, 900 volunteers and 230,000 lines, where a report
-takes under 2 seconds and about 65 MB. Suggestions take time in proportion to volunteers times open
-squares, so a report on a million cells with those volunteers took 26 seconds and 430 MB.
+takes under 2 seconds and about 70 MB. It also reports on the largest area that's allowed.
+Suggestions take time in proportion to volunteers times open squares, so a report on a million cells
+with those volunteers took 26 seconds and 430 MB.
 test/pace.sh checks that a line of the log takes time just for the ground that it names. The
 exception is a demotion, which searches every square.
