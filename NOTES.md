@@ -7,7 +7,7 @@
 3. An approval counts only if its reviewer was qualified when they gave it.
 4. An approval stops counting as soon as newer imagery covers any of its square, and not for imagery
    that's no newer.
-5. When a reviewer is demoted, none of their approvals is left standing.
+5. When a reviewer is demoted, none of their approvals or confirmations is left standing.
 6. A line of the log that's refused changes nothing.
 7. Nobody is sent to a square for work that would be refused.
 8. The trusted figure counts just the squares whose approvals stand, and is never rounded up.
@@ -15,14 +15,19 @@
 10. Nobody's `approved` is more than the number of their pieces of work, however their squares are
     split or mapped again.
 11. The library never accepts imagery that's dated later than the present time that it was given.
+12. Every confirmed square has the word of two different people, neither of whom mapped it. Each was
+    qualified when they gave it and hasn't been demoted since, and both judged its present tracing
+    on its present imagery.
+13. Nobody is dealt a recheck that they couldn't both confirm and reject.
 
 ## Other rules
 **Squares**
-- A square can be split in any state, to any depth. Its quarters inherit its status, approval and
-  mappers, so a split never changes coverage.
+- A square can be split in any state, to any depth. Its quarters inherit its status, approval,
+  confirmation and mappers, so a split never changes coverage.
 - Mapping is accepted in any state. It sends even an approved square for review again, and the
   latest mapper gets the verdict.
-- Mapping a square that has been split maps all of its parts. Reviewing or splitting it is refused.
+- Mapping a square that has been split maps all of its parts. Reviewing, confirming or splitting it
+  is refused.
 - Work on a quarter that no split has made yet is refused. A refused mapping bars nobody.
 - A mapper can't reject their own square either. Newer imagery doesn't lift either bar.
 - A rejected or outdated square has to be mapped again before it's reviewed. A reopened one doesn't.
@@ -61,11 +66,33 @@
 - It also takes back the credits that they gave, so others may lose their standing. What those
   others approved while they were qualified still counts.
 
+**Confirmations**
+- A current, trusted square that isn't confirmed yet can be confirmed by anyone who is qualified,
+  never mapped it, and didn't give the approval that it has now. Confirming one quarter confirms no
+  other.
+- A confirmed square is still trusted, and its mapper gains no credit. It becomes the confirmer's
+  last square, for ties.
+- A confirmation ends whenever its square's approval ends, even by the approver's demotion, and
+  never returns. The confirmer's demotion ends it too, and the square stays trusted. Merely losing
+  their standing ends nothing.
+- It counts as an approval that the confirmer gave, in `overturned` and in both demotion rules.
+- Rejecting a confirmed square overturns the approval and the confirmation, so one line may demote
+  two people. Each is overturned at most once, and never by the person who gave it, though either of
+  the two can overturn the other. The mapper gets one rejection.
+- With a `recheck_percent` of 0, nobody is due, but confirming still works. Otherwise an approver is
+  due, qualified or not, while less than that percent of the trusted area that they approved is
+  confirmed, by exact areas. They're also due while their `overturned` is above 0, even if it was a
+  confirmation that was overturned.
+
 **Suggestions**
 - A volunteer's own rejected squares come first, and then squares that the fewest others were dealt.
   A rejected square is held for its mapper, which counts as one more deal if they're being dealt to.
-- Reviewers are then offered reviews, fixes, updates and empty squares, in that order. Others are
-  offered empty squares, updates and fixes. Ties go to the square nearest their last one.
+- Reviewers are then offered reviews, rechecks, fixes, updates and empty squares, in that order.
+  Others are offered empty squares, updates and fixes. Ties go to the square nearest their last one.
+- A recheck is of an unconfirmed square whose approver is due, and goes to someone who could confirm
+  it. Tasks are dealt one at a time, best first, and for the rest of that deal such a square counts
+  as confirmed. So nobody else is dealt it, and its approver may stop being due, even within one
+  person's list. That can leave someone with fewer tasks than were asked for, or none.
 - `report` deals to everyone in order of name, and `next` to just those named, so the two can
   differ. Neither reserves a square.
 - With `-n 0`, a dash stands in place of the suggestions.
