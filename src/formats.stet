@@ -9,7 +9,7 @@ import ./volunteer { Volunteer, plain_spelling }
 pub table Mistake | message: Str {
   not_utf8        | "the line isn't UTF-8"
   stray_break     | "there's a line break that isn't LF or CR LF"
-  unknown_event   | "expected mapped, split, approved, rejected or imagery"
+  unknown_event   | "expected mapped, split, approved, confirmed, rejected or imagery"
   bad_work        | "expected a square and who worked on it, as in: mapped B3 by ann"
   bad_split       | "expected one square, as in: split B3"
   bad_imagery     | "expected a square or a block and a time, as in: imagery A1:C4 taken 2023-02-21T09:00:00Z"
@@ -38,6 +38,8 @@ pub fn read_event(line: [u8]) -> Event? {
     ["mapped", place, "by", _, ..] => :mapped(read_square(place), read_name(words[3..], comment))
     ["approved", place, "by", _, ..] =>
       :approved(read_square(place), read_name(words[3..], comment))
+    ["confirmed", place, "by", _, ..] =>
+      :confirmed(read_square(place), read_name(words[3..], comment))
     ["rejected", place, "by", _, ..] =>
       :rejected(read_square(place), read_name(words[3..], comment))
     ["split", place] => :split(read_square(place))
@@ -45,7 +47,7 @@ pub fn read_event(line: [u8]) -> Event? {
       Region.read(place) else fail Mistake.bad_place,
       time.parse(when) else fail Mistake.bad_time,
     )
-    ["mapped" | "approved" | "rejected", ..] => fail Mistake.bad_work
+    ["mapped" | "approved" | "confirmed" | "rejected", ..] => fail Mistake.bad_work
     ["split", ..] => fail Mistake.bad_split
     ["imagery", ..] => fail Mistake.bad_imagery
     else => fail Mistake.unknown_event

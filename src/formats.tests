@@ -3,6 +3,7 @@ import ./standing { Rules }
 
 expect read_event("mapped b3.NW by Ann  Lee") == :mapped(square_id("B3.nw"), person("ann lee"))
 expect read_event("approved B3 by rex # looks good") == :approved(square_id("B3"), person("rex"))
+expect read_event("confirmed B2 by Sue") == :confirmed(square_id("B2"), person("sue"))
 expect read_event("\trejected B3 by rex#2") == :rejected(square_id("B3"), person("rex#2"))
 expect read_event("split B3 #dense") == :split(square_id("B3"))
 expect read_event("split B3") == :split(square_id("B3"))
@@ -25,7 +26,7 @@ test "what follows a # is plainly a comment or plainly the name, or else the lin
   gaps = ["", "\u{200b}", " ", "\u{a0}", "\u{200b} \u{200b}"]
   (before, after) = (each(gaps), each(gaps))
   typed = "ann lee{before}{each("#", "##", "\u{ff03}", "\u{fe5f}")}{after}{each("2", "all done")}"
-  line = "{each("mapped", "approved", "rejected")} B3 by {typed}"
+  line = "{each("mapped", "approved", "confirmed", "rejected")} B3 by {typed}"
   match (before.chars.any(char => char.is_space()), after.chars.any(char => char.is_space())) {
     (true, true) => expect who_worked(line) == person("ann lee")
     (false, false) => expect who_worked(line) == person(typed)
@@ -35,7 +36,7 @@ test "what follows a # is plainly a comment or plainly the name, or else the lin
 
 fn who_worked(line: Str) -> Volunteer? {
   match try read_event(line) {
-    :mapped(_, who) | :approved(_, who) | :rejected(_, who) => who
+    :mapped(_, who) | :approved(_, who) | :confirmed(_, who) | :rejected(_, who) => who
     :split(_) | :imagery(_, _) => none
   }
 }
@@ -63,7 +64,7 @@ test "each mistake in a line is named" {
   expect read_event([0xff]) fails :not_utf8
   expect read_event("traced B3 by ann") fails :unknown_event
   expect read_event(
-    each("mapped B3 ann", "approved B3 by", "rejected B3 by # who?")
+    each("mapped B3 ann", "approved B3 by", "confirmed B3", "rejected B3 by # who?")
   ) fails :bad_work
   expect read_event(each("split", "split B3 B4")) fails :bad_split
   expect read_event("imagery B3") fails :bad_imagery

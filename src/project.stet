@@ -29,18 +29,22 @@ pub type Event =
   | mapped(SquareId, Volunteer)
   | split(SquareId)
   | approved(SquareId, Volunteer)
+  | confirmed(SquareId, Volunteer)
   | rejected(SquareId, Volunteer)
   | imagery(Region, Moment)
 
-pub table Refusal  | message: Str {
-  outside_area     | "that's outside the project area"
-  no_such_square   | "no split has made that square"
-  already_split    | "that square has been split"
-  not_qualified    | "they aren't qualified to review"
-  own_work         | "they mapped that square, or one that it was split from"
-  nothing_to_judge | "that square has to be mapped first"
-  already_approved | "that square is already approved"
-  future_imagery   | "that time is in the future"
+pub table Refusal   | message: Str {
+  outside_area      | "that's outside the project area"
+  no_such_square    | "no split has made that square"
+  already_split     | "that square has been split"
+  not_qualified     | "they aren't qualified to review"
+  own_work          | "they mapped that square, or one that it was split from"
+  nothing_to_judge  | "that square has to be mapped first"
+  already_approved  | "that square is already approved"
+  not_approved      | "that square has to be approved first"
+  own_approval      | "they gave that square's approval"
+  already_confirmed | "that square is already confirmed"
+  future_imagery    | "that time is in the future"
 }
 
 pub type Project {
@@ -49,7 +53,7 @@ pub type Project {
   pub readonly present: Moment,  // The time that the caller gave last.
   pub readonly last_worked: Map<Volunteer, Cell> = Map(),
   pieces: Map<Volunteer, Size> = Map(),  // Unlike a record, these counts outlast a demotion.
-  approvals_given: Size = 0,
+  approvals_given: Size = 0,             // This numbers the confirmations too.
 }
   claim not @cells.is_empty()
 
@@ -208,6 +212,8 @@ pub fn Project.refusal(self, event: Event) -> Refusal? {
     :split(id) => @why_not_current(id)
     :approved(id, reviewer) => @review_refusal(id, reviewer)
       else if @square(id)?.status is some(:approved(_)) { :already_approved } else { none }
+    :confirmed(id, reviewer) =>
+      @review_refusal(id, reviewer) else @second_look_refusal(id, reviewer)
     :rejected(id, reviewer) => @review_refusal(id, reviewer)
     :imagery(_, taken) if @is_future(taken) => :future_imagery
     :imagery(region, _) => if @touches(region) { none } else { :outside_area }
@@ -229,6 +235,13 @@ fn Project.review_refusal(self, id: SquareId, reviewer: Volunteer) -> Refusal? {
   if square.has_mapper(reviewer) { return :own_work }
   if not @roster.is_qualified(reviewer) { return :not_qualified }
   if square.author() is none { :nothing_to_judge } else { none }
+}
+
+fn Project.second_look_refusal(self, id: SquareId, reviewer: Volunteer) -> Refusal? {
+  square = @square(id) else return @why_not_current(id)
+  :approved(approval) = square.status else return :not_approved
+  if approval.reviewer == reviewer { return :own_approval }
+  if square.confirmation is none { none } else { :already_confirmed }
 }
 
 fn Project.touches(self, region: Region) -> Bool {
@@ -422,6 +435,7 @@ pub fn Project.apply(edit self, event: Event) {
       }
     }
     :approved(id, reviewer) => @approve(id, reviewer)
+    :confirmed(id, reviewer) => @confirm(id, reviewer)
     :rejected(id, reviewer) => @reject(id, reviewer)
     :imagery(:square(id), taken) => @cells[id.cell].add_imagery(id.quarters, taken)
     :imagery(:block(block), taken) => @cover_block(block, taken)
@@ -478,6 +492,17 @@ fn Project.approve(edit self, id: SquareId, reviewer: Volunteer) {
   approval = Approval { number: @approvals_given, reviewer, mapper }
   @cells[id.cell].change(id.quarters, square => square.approve(approval))
   @roster.add_approval(approval, piece)
+  @last_worked[reviewer] = id.cell
+}
+
+fn Project.confirm(edit self, id: SquareId, reviewer: Volunteer) {
+  proved require @refusal(:confirmed(id, reviewer)) is none
+
+  mapper = @square(id)?.author() else panic("a trusted square has an author")
+  @approvals_given += 1
+  confirmation = Approval { number: @approvals_given, reviewer, mapper }
+  @cells[id.cell].change(id.quarters, square => square.confirm(confirmation))
+  @roster.add_confirmation(reviewer)
   @last_worked[reviewer] = id.cell
 }
 
@@ -681,7 +706,7 @@ spec fn ends_work(before: Project, event: Event, id: SquareId) -> Bool {
   match event {
     :mapped(ground, _) => is_within(id, ground)
     :split(named) | :rejected(named, _) => named == id
-    :approved(_, _) => false
+    :approved(_, _) | :confirmed(_, _) => false
     :imagery(region, taken) => before.is_newer(region, taken, id)
   }
 }
@@ -760,6 +785,7 @@ spec fn carries_out_demotions(before: Project, after: Project) -> Bool {
 spec fn keeps_score(before: Project, event: Event, after: Project) -> Bool {
   match event {
     :approved(id, reviewer) => scores_approval(before, id, reviewer, after)
+    :confirmed(id, reviewer) => scores_confirmation(before, id, reviewer, after)
     :rejected(id, reviewer) => scores_rejection(before, id, reviewer, after)
     :mapped(_, _) | :split(_) | :imagery(_, _) => after.roster.has_same_records(before.roster)
       and after.approvals_given == before.approvals_given
@@ -780,6 +806,18 @@ spec fn scores_approval(
     and after.square(id)?.status == :approved(approval)
     and after.roster.follows_approval(before.roster, approval, piece)
     and before.roster.record_of(mapper).credit(approval.number) is none
+}
+
+// It has a number of its own, and counts as an approval for its reviewer alone.
+spec fn scores_confirmation(
+  before: Project,
+  id: SquareId,
+  reviewer: Volunteer,
+  after: Project,
+) -> Bool {
+  after.approvals_given == before.approvals_given + 1
+    and after.square(id)?.confirmation?.number == after.approvals_given
+    and after.roster.follows_confirmation(before.roster, reviewer)
 }
 
 // Rejecting an approved square counts as a rejection, and then as an overturn.

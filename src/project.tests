@@ -24,6 +24,10 @@ fn Project.approves(edit self, name: Str, squares: Str) {
   for square in squares.words() { @apply(:approved(square_id(square), person(name))) }
 }
 
+fn Project.confirms(edit self, name: Str, squares: Str) {
+  for square in squares.words() { @apply(:confirmed(square_id(square), person(name))) }
+}
+
 fn Project.rejects(edit self, name: Str, squares: Str) {
   for square in squares.words() { @apply(:rejected(square_id(square), person(name))) }
 }
@@ -35,6 +39,12 @@ fn Project.splits(edit self, squares: Str) {
 fn Project.trusted(self) -> Text {
   @squares()
     .filter_map(((id, square)) => if square.status is :approved(_) { "{id}" } else { none })
+    .join(" ")
+}
+
+fn Project.confirmed(self) -> Text {
+  @squares()
+    .filter_map(((id, square)) => if square.confirmation is none { none } else { "{id}" })
     .join(" ")
 }
 
@@ -234,4 +244,72 @@ test "a replay goes on past a refusal" {
   var project = new_project()
   split = Event.split(square_id("A1"))
   expect project.replay([split, split, :split(square_id("A1.nw"))]) == [none, :already_split, none]
+}
+
+// Ann has mapped all five cells. Rex has approved A1 to C1, and Uma may review too.
+fn ready_to_confirm() -> Project {
+  first_reviewers: List<Volunteer> = [person("rex"), person("sue"), person("uma")]
+  var project = Project.new(Setup { ..new_setup(), first_reviewers }, day(99))
+  project.maps("ann", "A1 B1 C1 D1 A2")
+  project.approves("rex", "A1 B1 C1")
+  project
+}
+
+test "each refusal of a confirmation has its reason" {
+  var project = ready_to_confirm()
+  project.splits("B1")
+  project.rejects("rex", "A2")
+  project.confirms("sue", "C1")
+  expect project.confirms("sue", "B2") fails :outside_area
+  expect project.confirms("sue", "A1.nw") fails :no_such_square
+  expect project.confirms("sue", "B1") fails :already_split
+  expect project.confirms("sue", "A2") fails :nothing_to_judge
+  expect project.confirms("sue", "D1") fails :not_approved
+  expect project.confirms("bob", "A1") fails :not_qualified
+  expect project.confirms("ann", "B1.nw") fails :own_work
+  expect project.confirms("rex", "B1.nw") fails :own_approval
+  expect project.confirms(each("sue", "uma"), "C1") fails :already_confirmed
+}
+
+test "quarters inherit a confirmation, but confirming one confirms no other" {
+  var project = ready_to_confirm()
+  project.confirms("sue", "A1")
+  project.splits("A1 B1")
+  project.confirms("sue", "B1.ne")
+  expect project.confirmed() == "A1.nw A1.ne A1.sw A1.se B1.ne"
+}
+
+test "a confirmation ends with its approval, and the next approval doesn't bring it back" {
+  var project = ready_to_confirm()
+  project.confirms("sue", "A1")
+  match each("mapped", "rejected", "outdated", "reopened") {
+    "mapped" => project.maps("ann", "A1")
+    "rejected" => project.rejects("uma", "A1")
+    "outdated" => project.apply(:imagery(:square(square_id("A1.se")), day(6)))
+    else => project.rejects("uma", "B1 C1")
+  }
+
+  expect project.confirmed() == ""
+  if project.square(square_id("A1"))?.author() is none { project.maps("ann", "A1") }
+  project.approves("uma", "A1")
+  expect project.confirmed() == ""
+}
+
+test "a demotion ends the reviewer's confirmations, and those squares stay trusted" {
+  var project = ready_to_confirm()
+  project.confirms("sue", "A1")
+  project.confirms("uma", "B1")
+  project.approves("sue", "D1 A2")
+  project.rejects("uma", "D1 A2")
+  expect project.confirmed() == "B1" and project.trusted() == "A1 B1 C1"
+  project.confirms("uma", "A1")
+}
+
+test "a confirmation outlasts its reviewer's standing" {
+  var project = ready_to_confirm()
+  project.maps("bob", "D1 A2")
+  project.approves("sue", "D1 A2")
+  project.confirms("bob", "A1")
+  project.rejects("sue", "D1")
+  expect not project.roster.is_qualified(person("bob")) and project.confirmed() == "A1"
 }

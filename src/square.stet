@@ -1,4 +1,4 @@
-// The life of one square: mapped, reviewed, reopened, and outdated by newer imagery.
+// The life of one square: mapped, reviewed, confirmed, reopened, and outdated by newer imagery.
 import ./volunteer { Volunteer }
 
 // The ground that a volunteer maps for the first time in one line is one piece of their work. Each
@@ -24,10 +24,22 @@ pub type Square {
   // Everyone who has ever mapped it, or a square that it was split from, and which piece of
   // their work it's in. Newer imagery doesn't clear this, since their tracing is still on the map.
   pub readonly mappers: List<Mapper>,
+
+  // A second reviewer's approval of the same work, which has a number of its own and earns no
+  // credit.
+  pub readonly confirmation: Approval? = none,
 }
   claim if @status is :approved(approval) { not @has_mapper(approval.reviewer) }
   claim if @status is :approved(approval) { @has_mapper(approval.mapper) }
   claim if @status is :mapped(mapper) { @has_mapper(mapper) }
+
+  // A confirmed square has the word of two different people, neither of whom mapped it.
+  claim if @confirmation is some(second) {
+    @status is :approved(first)
+      and first.reviewer != second.reviewer
+      and first.mapper == second.mapper
+      and not @has_mapper(second.reviewer)
+  }
 
 pub fn Square.new() -> Square { Square { status: :unmapped, mappers: [] } }
 
@@ -50,12 +62,22 @@ pub fn Square.map(edit self, mapper: Volunteer, new_piece: Piece) {
   }
 
   @status = :mapped(mapper)
+  @confirmation = none
 }
 
 pub fn Square.approve(edit self, approval: Approval) {
   proved require @status == :mapped(approval.mapper) and not @has_mapper(approval.reviewer)
 
   @status = :approved(approval)
+}
+
+pub fn Square.confirm(edit self, confirmation: Approval) {
+  proved require @status is :approved(approval)
+    and approval.reviewer != confirmation.reviewer
+    and approval.mapper == confirmation.mapper
+    and not @has_mapper(confirmation.reviewer)
+
+  @confirmation = confirmation
 }
 
 // Returns whose work a reviewer would be judging, or none if there's nothing to judge.
@@ -70,28 +92,36 @@ pub fn Square.author(self) -> Volunteer? {
 pub fn Square.reject(edit self) {
   mapper = @author() else panic("only work that's been mapped is rejected")
   @status = :rejected(mapper)
+  @confirmation = none
 }
 
-// Sends the square back for review, if it's this reviewer who approved it.
+// Sends the square back for review, if it's this reviewer who approved it. If they only confirmed
+// it, it stays trusted.
 pub fn Square.reopen(edit self, reviewer: Volunteer) {
   if @status is :approved(approval) and approval.reviewer == reviewer {
     @status = :mapped(approval.mapper)
+    @confirmation = none
+  } else if @confirmation is some(confirmation) and confirmation.reviewer == reviewer {
+    @confirmation = none
   }
 }
 
 pub fn Square.outdate(edit self) {
   if @status is not :unmapped { @status = :outdated }
+  @confirmation = none
 }
 
 // What `reopen` and `outdate` leave, for claims about many squares at once.
 pub spec fn Square.reopened(self, reviewer: Volunteer) -> Square {
   if @status is :approved(approval) and approval.reviewer == reviewer {
-    Square { ..self, status: :mapped(approval.mapper) }
+    Square { ..self, status: :mapped(approval.mapper), confirmation: none }
+  } else if @confirmation?.reviewer == reviewer {
+    Square { ..self, confirmation: none }
   } else {
     self
   }
 }
 
 pub spec fn Square.outdated(self) -> Square {
-  if @status is :unmapped { self } else { Square { ..self, status: :outdated } }
+  if @status is :unmapped { self } else { Square { ..self, status: :outdated, confirmation: none } }
 }

@@ -29,7 +29,7 @@ pub data Record {
   is_appointed: Bool = false,
   credits: Credits = Credits.new(),
   rejections: Size = 0,
-  approvals_given: Size = 0,
+  approvals_given: Size = 0,  // Their confirmations count as approvals, here and below.
 
   // The numbers of their approvals that were overturned. One approval counts once, however many of
   // its square's quarters are rejected.
@@ -104,6 +104,12 @@ pub fn Roster.add_approval(edit self, approval: Approval, piece: Piece) {
   credit = Credit { reviewer: approval.reviewer, piece }
   @record(approval.mapper).credits.add(approval.number, credit)
   @record(approval.reviewer).approvals_given += 1
+}
+
+pub fn Roster.add_confirmation(edit self, reviewer: Volunteer) {
+  claim @follows_confirmation(old self, reviewer)
+
+  @record(reviewer).approvals_given += 1
 }
 
 pub fn Roster.add_rejection(edit self, mapper: Volunteer) {
@@ -217,6 +223,15 @@ pub spec fn Roster.follows_approval(
             was.credit(number)
           }
       }
+  }
+}
+
+// The reviewer has given one more approval, and that's all.
+pub spec fn Roster.follows_confirmation(self, before: Roster, reviewer: Volunteer) -> Bool {
+  @rules == before.rules and every volunteer: Volunteer {
+    (was, now) = (before.record_of(volunteer), @record_of(volunteer))
+    identical(now, Record { ..was, approvals_given: now.approvals_given })
+      and now.approvals_given == was.approvals_given + one_if(volunteer == reviewer)
   }
 }
 

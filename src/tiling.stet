@@ -89,7 +89,7 @@ pub fn Tiling.change(edit self, quarters: [Quarter], change: fn(edit Square)) {
   change(edit @squares[quarters])
 }
 
-// Each quarter inherits the square's status and mappers.
+// Each quarter inherits the square's status, confirmation and mappers.
 pub fn Tiling.split(edit self, quarters: List<Quarter>) {
   require @squares.has(quarters)
   claim every other: List<Quarter> {
