@@ -5,15 +5,15 @@ import random
 import ./fixtures { block, day, person, square_id }
 import ./project { Event, Project, Setup }
 import ./reports
-import ./square { Status }
+import ./square { Square }
 import ./standing { Rules }
 import ./suggestions
 
-const names: List<Text> = ["rex", "sue", "tom", "ann", "bob", "cat"]
-const appointed: List<Text> = ["rex", "sue", "tom"]
+const names: List<Text> = ["rex", "sue", "tom", "uma", "ann", "bob", "cat"]
+const appointed: List<Text> = ["rex", "sue", "tom", "uma"]
 const corners: List<Text> = ["nw", "ne", "sw", "se"]
 
-type Action = map | split | approve | reject | photograph | photograph_row
+type Action = map | split | approve | confirm | reject | photograph | photograph_row
 data Step { action: Action, place: Text, who: Text, taken: u8 }
 
 data Plot { name: Text, state: Text = "unmapped", author: Text = "", approved_at: Int = 0 }
@@ -23,7 +23,8 @@ data Verdict {
   place: Text,
   author: Text,
   reviewer: Text,
-  is_approval: Bool,
+  action: Action,
+  about: Int,  // For a confirmation, when the approval that it agrees with was given.
   undone_by: List<Text> = [],
 }
 
@@ -34,7 +35,7 @@ data Model {
   photos: List<(Text, u8)> = [],
   verdicts: List<Verdict> = [],
   demoted_at: Map<Text, Int> = Map(),
-  demotions: List<Text> = [],
+  demotions: List<(Text, Int)> = [],  // Who was demoted, and by which verdict.
   last_place: Map<Text, Text> = Map(),
   log: List<(Step, Bool)> = [],  // Each step, and whether it was accepted.
 }
@@ -56,7 +57,7 @@ fn Model.piece_of(self, verdict: Verdict) -> Int {
 }
 
 fn Model.is_credit(self, verdict: Verdict) -> Bool {
-  verdict.is_approval
+  verdict.action is :approve
     and verdict.undone_by.is_empty()
     and @is_since_demotion(verdict, verdict.author)
     and @is_since_demotion(verdict, verdict.reviewer)
@@ -66,22 +67,55 @@ fn Model.is_credit(self, verdict: Verdict) -> Bool {
 fn Model.received(self, who: Str) -> (Int, Int) {
   own = @verdicts.filter(each => each.author == who and @is_since_demotion(each, who))
   good = Set.of(own.filter(each => @is_credit(each)).map(each => @piece_of(each)))
-  (good.size, own.count(each => not each.is_approval))
+  (good.size, own.count(each => each.action is :reject))
 }
 
 // Whether some piece has lost a credit, and still counts by another.
 fn Model.has_shaken_piece(self) -> Bool {
   counted = @verdicts.filter(each => @is_credit(each)).map(each => @piece_of(each))
-  @verdicts.any(each => not each.undone_by.is_empty() and counted.has(@piece_of(each)))
+  @verdicts.any(each => {
+    each.action is :approve and not each.undone_by.is_empty() and counted.has(@piece_of(each))
+  })
 }
 
-// Counts the approvals that someone gave, and how many of those others overturned.
+fn Model.has_overturned_confirmation(self) -> Bool {
+  @verdicts.any(each => each.action is :confirm and each.undone_by.any(who => who != each.reviewer))
+}
+
+fn Model.has_double_demotion(self) -> Bool {
+  Set.of(@demotions.map(((_, at)) => at)).size < @demotions.size
+}
+
+// Counts the approvals and confirmations that someone gave, and how many others overturned.
 fn Model.given(self, who: Str) -> (Int, Int) {
   given = @verdicts.filter(each => {
-    each.is_approval and each.reviewer == who and @is_since_demotion(each, who)
+    each.action is not :reject and each.reviewer == who and @is_since_demotion(each, who)
   })
 
   (given.size, given.count(each => each.undone_by.any(name => name != who)))
+}
+
+fn Model.approver_of(self, plot: Plot) -> Text? {
+  if plot.state == "approved" { @verdicts[plot.approved_at - 1].reviewer } else { none }
+}
+
+// The model never clears a confirmation. It looks for one that still stands.
+fn Model.confirmation_of(self, plot: Plot) -> Verdict? {
+  if plot.state != "approved" { return none }
+  @verdicts.first_where(each => {
+    each.action is :confirm
+      and each.about == plot.approved_at
+      and is_inside(plot.name, each.place)
+      and @is_since_demotion(each, each.reviewer)
+  })
+}
+
+fn Model.may_confirm(self, who: Str, plot: Plot) -> Bool {
+  @approver_of(plot) is some(approver)
+    and approver != who
+    and @confirmation_of(plot) is none
+    and not @has_mapped(who, plot.name)
+    and @may_review(who)
 }
 
 fn Model.may_review(self, who: Str) -> Bool {
@@ -120,7 +154,7 @@ fn Model.follow(edit self, step: Step) -> Bool {
 
       true
     }
-    :approve | :reject => @judge(step)
+    :approve | :confirm | :reject => @judge(step)
     :photograph => @photograph(step.place, step.taken)
     :photograph_row => {
       for cell in ["A", "B", "C"] { _ = @photograph("{cell}{step.place[1..2]}", step.taken) }
@@ -156,6 +190,7 @@ fn Model.judge(edit self, step: Step) -> Bool {
   is_approval = step.action is :approve
   if @has_mapped(step.who, step.place) or not @may_review(step.who) { return false }
   if was.state != "mapped" and (is_approval or was.state != "approved") { return false }
+  if step.action is :confirm and not @may_confirm(step.who, was) { return false }
 
   @last_place[step.who] = step.place
   at = @verdicts.size + 1
@@ -164,8 +199,11 @@ fn Model.judge(edit self, step: Step) -> Bool {
     place: step.place,
     author: was.author,
     reviewer: step.who,
-    is_approval,
+    action: step.action,
+    about: was.approved_at,
   })
+
+  if step.action is :confirm { return true }
 
   @plots[index] = Plot {
     ..was,
@@ -175,19 +213,24 @@ fn Model.judge(edit self, step: Step) -> Bool {
 
   if was.state != "approved" { return true }
 
-  @verdicts[was.approved_at - 1].undone_by.push(step.who)
-  approver = @verdicts[was.approved_at - 1].reviewer
+  confirmation = @confirmation_of(was)
+  @undo(was.approved_at, step.who)
+  if confirmation is some(verdict) { @undo(verdict.at, step.who) }
+  true
+}
+
+fn Model.undo(edit self, given_at: Int, challenger: Str) {
+  @verdicts[given_at - 1].undone_by.push(challenger)
+  approver = @verdicts[given_at - 1].reviewer
   if @keeps_being_overturned(approver) {
-    @demoted_at[approver] = at
-    @demotions.push(approver)
+    @demoted_at[approver] = @verdicts.size
+    @demotions.push((approver, @verdicts.size))
     for edit plot in @plots {
       if plot.state == "approved" and @verdicts[plot.approved_at - 1].reviewer == approver {
         plot.state = "mapped"
       }
     }
   }
-
-  true
 }
 
 // Sorts row by row, and within a cell by its corners.
@@ -260,7 +303,7 @@ fn Model.report(self) -> List<Text> {
     standing = if @may_review(who) { "reviewer" } else { "mapper" }
     (good, bad) = @received(who)
     (given, overturned) = @given(who)
-    demotions = @demotions.count(name => name == who)
+    demotions = @demotions.count(((name, _)) => name == who)
     next: Text = if tasks.is_empty() { "nothing to do" } else { tasks.join(", ") }
     lines.push("{who} {standing} {good} {bad} {overturned} of {given} {demotions} {next}")
   }
@@ -288,16 +331,18 @@ fn Model.listing(self) -> List<Text> {
 fn Model.describe(self, plot: Plot) -> Text {
   match plot.state {
     "approved" => "approved {plot.author} {@verdicts[plot.approved_at - 1].reviewer}"
+      + " {@confirmation_of(plot)?.reviewer else "-"}"
     "mapped" | "rejected" => "{plot.state} {plot.author}"
     else => plot.state
   }
 }
 
-fn describe(status: Status) -> Text {
-  match status {
+fn describe(square: Square) -> Text {
+  match square.status {
     :unmapped => "unmapped"
     :mapped(mapper) => "mapped {mapper}"
     :approved(approval) => "approved {approval.mapper} {approval.reviewer}"
+      + " {square.confirmation?.reviewer.name else "-"}"
     :rejected(mapper) => "rejected {mapper}"
     :outdated => "outdated"
   }
@@ -309,6 +354,7 @@ fn to_event(step: Step) -> Event {
     :map => :mapped(id, person(step.who))
     :split => :split(id)
     :approve => :approved(id, person(step.who))
+    :confirm => :confirmed(id, person(step.who))
     :reject => :rejected(id, person(step.who))
     :photograph => :imagery(:square(id), day(step.taken))
     :photograph_row => :imagery(:block(block("A{id.cell.row}:C{id.cell.row}")), day(step.taken))
@@ -324,6 +370,7 @@ fn to_line(step: Step, number: Int) -> Text {
     :map => "mapped {step.place} by {who}"
     :split => "split {step.place}"
     :approve => "approved {step.place} by {who}"
+    :confirm => "confirmed {step.place} by {who}"
     :reject => "rejected {step.place} by {who}"
     :photograph => "imagery {step.place} taken {day(step.taken)}"
     :photograph_row => "imagery A{row}:C{row} taken {day(step.taken)}"
@@ -340,16 +387,36 @@ fn random_step(edit rng: random.Rng, model: Model, number: Int) -> Step {
     else => name
   }
 
-  action: Action = match rng.below(100) {
+  action: Action = match rng.below(133) {
     0..=24 => :map
     25..=27 => :split
     28..=76 => :approve
     77..=95 => :reject
     96..=98 => :photograph
-    else => :photograph_row
+    99 => :photograph_row
+    else => :confirm
   }
 
-  Step { action, place, who: names[rng.below(names.size)], taken: u8(number / 50 + rng.below(3)) }
+  step = Step {
+    action,
+    place,
+    who: names[rng.below(names.size)],
+    taken: u8(number / 50 + rng.below(3)),
+  }
+
+  // Few squares are trusted at any one time, so most confirmations are aimed at those.
+  trusted = model.plots.filter(plot => plot.state == "approved")
+  if action is :confirm and rng.below(4) > 0 and rng.choice(trusted) is some(plot) {
+    return Step { ..step, place: plot.name }
+  }
+
+  // Fewer still are confirmed, so some rejections are aimed at those.
+  confirmed = trusted.filter(plot => model.confirmation_of(plot) is not none)
+  if action is :reject and rng.below(3) == 0 and rng.choice(confirmed) is some(plot) {
+    return Step { ..step, place: plot.name }
+  }
+
+  step
 }
 
 // Each person is offered three different squares, or all that they could work on, and the model
@@ -417,12 +484,12 @@ fn compare(seed: u64) -> Model {
 
   var real = Project.new(setup, day(99))
 
-  for number in 0..300 {
+  for number in 0..400 {
     step = random_step(edit rng, model, number)
     is_accepted = model.follow(step)
     model.log.push((step, is_accepted))
     expect (real.replay([to_event(step)]) == [none]) == is_accepted
-    expect real.squares().map(((id, square)) => "{id} {describe(square.status)}").sorted()
+    expect real.squares().map(((id, square)) => "{id} {describe(square)}").sorted()
       == model.plots.map(plot => "{plot.name} {model.describe(plot)}").sorted()
     for name in names {
       expect real.roster.is_qualified(person(name)) == model.may_review(name)
@@ -447,8 +514,8 @@ pub fn sample(seed: u64) -> Sample {
   model = compare(seed)
   Sample {
     setup: """
-      \{"area": ["A1:B3"], "imagery_taken": "{day(0)}", "first_reviewers": ["Rex", "Sue", "Tom"],
-       "rules": {json.encode(model.rules)}}
+      \{"area": ["A1:B3"], "imagery_taken": "{day(0)}",
+       "first_reviewers": ["Rex", "Sue", "Tom", "Uma"], "rules": {json.encode(model.rules)}}
       """,
     log: List.filled_by(model.log.size, at => to_line(model.log[at].0, at)).join("\n"),
     refused_lines: List
@@ -466,6 +533,8 @@ test "a project agrees with the model after every step of a long log" {
   expect models.count(model => not model.demoted_at.is_empty()) >= 20
   expect models.count(model => model.verdicts.any(each => not appointed.has(each.reviewer))) >= 20
   expect models.count(model => model.has_shaken_piece()) >= 20
+  expect models.count(model => model.has_overturned_confirmation()) >= 20
+  expect models.count(model => model.has_double_demotion()) >= 5
 }
 
 // With `stet test --for`, this one goes on to logs that have never been tried.

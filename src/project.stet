@@ -529,13 +529,17 @@ fn Project.reject(edit self, id: SquareId, reviewer: Volunteer) {
   before = @square(id) else panic("a square that's under review is current")
   mapper = before.author() else panic("a square that's under review has an author")
   status = before.status
+  confirmation = before.confirmation
   @cells[id.cell].change(id.quarters, square => square.reject())
   @roster.add_rejection(mapper)
   @last_worked[reviewer] = id.cell
 
-  if status is :approved(approval) and @roster.overturn(approval, reviewer) {
-    @reopen(approval.reviewer)
-  }
+  if status is :approved(approval) { @overturn(approval, reviewer) }
+  if confirmation is some(approval) { @overturn(approval, reviewer) }
+}
+
+fn Project.overturn(edit self, approval: Approval, challenger: Volunteer) {
+  if @roster.overturn(approval, challenger) { @reopen(approval.reviewer) }
 }
 
 fn Project.reopen(edit self, reviewer: Volunteer) {

@@ -313,3 +313,28 @@ test "a confirmation outlasts its reviewer's standing" {
   project.rejects("sue", "D1")
   expect not project.roster.is_qualified(person("bob")) and project.confirmed() == "A1"
 }
+
+fn Project.overturned(self, name: Str) -> Int { @roster.records[person(name)].overturned.size }
+
+test "a rejection overturns the approval and the confirmation, so one line may demote two" {
+  var project = ready_to_confirm()
+  project.confirms("sue", "A1 B1")
+  project.approves("sue", "D1")
+  project.rejects("uma", "A1")
+  expect project.overturned("rex") == 1 and project.overturned("sue") == 1
+  expect project.roster.records[person("ann")].rejections == 1
+
+  project.rejects("uma", "B1")
+  expect project.roster.records[person(each("rex", "sue"))] == Record { demotions: 1 }
+  expect project.trusted() == ""
+}
+
+test "each of the two is overturned once, and never by the person who gave it" {
+  var project = ready_to_confirm()
+  project.confirms("sue", "A1")
+  project.splits("A1")
+  (challenger, of_rex, of_sue) = each(("uma", 1, 1), ("rex", 0, 1), ("sue", 1, 0))
+  project.rejects(challenger, "A1.nw A1.ne A1.sw")
+  expect project.overturned("rex") == of_rex and project.overturned("sue") == of_sue
+  expect project.confirmed() == "A1.se"
+}

@@ -119,7 +119,8 @@ pub fn Roster.add_rejection(edit self, mapper: Volunteer) {
 }
 
 // Takes back the credit for an approval that `challenger` has rejected, and returns whether that
-// demoted its reviewer. Correcting one's own mistake isn't held against a reviewer.
+// demoted its reviewer. Correcting one's own mistake isn't held against a reviewer. A
+// confirmation is overturned in the same way, and has no credit to take back.
 pub fn Roster.overturn(edit self, approval: Approval, challenger: Volunteer) -> Bool {
   claim result == (old self).would_demote(approval, challenger)
   claim @follows_overturn(old self, approval, challenger)
