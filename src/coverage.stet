@@ -1,10 +1,12 @@
 // How much of the project area is trusted, and what the rest is waiting for.
 import ./project { Project }
-import ./square { Status }
+import ./square { Square, Status }
 import ./tiling { Tiling, area_of, specks_in }
 
+// Each square is at one stage, apart from a confirmed one, which is trusted too.
 pub table Stage   | title: Str {
   trusted         | "trusted"
+  confirmed       | "confirmed"
   awaiting_review | "awaiting review"
   rejected        | "rejected"
   outdated        | "outdated"
@@ -20,6 +22,13 @@ pub table stage_of(status: Status) -> Stage {
 }
 
 claim every status: Status { (stage_of(status) is :trusted) == (status is :approved(_)) }
+
+fn is_at(square: Square, stage: Stage) -> Bool {
+  claim if stage is :trusted { result == (square.status is :approved(_)) }
+  claim if stage is :confirmed { result == (square.confirmation is not none) }
+
+  stage_of(square.status) == stage or (stage is :confirmed and square.confirmation is not none)
+}
 
 // The percentage is of the area, and is rounded down, so 100.00 means that nothing is left.
 pub data Share { squares: Int, hundredths_of_percent: Int }
@@ -79,7 +88,7 @@ fn count_cell(edit counts: List<Size>, tiling: Tiling, stage: Stage) {
   }
 
   for quarters, square in tiling.squares {
-    if stage_of(square.status) == stage { count_square(edit counts, quarters.size) }
+    if is_at(square, stage) { count_square(edit counts, quarters.size) }
   }
 }
 
@@ -122,7 +131,7 @@ fn hundredths_of_cell(counts: [Size]) -> Int {
 // The rest are the terms that the claims use, and their lemmas.
 
 spec fn squares_at(tiling: Tiling, stage: Stage) -> Int {
-  tiling.squares.entry_list().count(square => stage_of(square.value.status) == stage)
+  tiling.squares.entry_list().count(square => is_at(square.value, stage))
 }
 
 spec fn is_all_at(project: Project, stage: Stage) -> Bool {
@@ -130,7 +139,7 @@ spec fn is_all_at(project: Project, stage: Stage) -> Bool {
 }
 
 spec fn is_cell_at(tiling: Tiling, stage: Stage) -> Bool {
-  every _, square in tiling.squares { stage_of(square.status) == stage }
+  every _, square in tiling.squares { is_at(square, stage) }
 }
 
 spec fn area_at(project: Project, stage: Stage, depth: Int) -> Int {
@@ -139,7 +148,7 @@ spec fn area_at(project: Project, stage: Stage, depth: Int) -> Int {
 
 spec fn cell_area_at(tiling: Tiling, stage: Stage, depth: Int) -> Int {
   tiling.squares.entry_list().sum(square => {
-    if stage_of(square.value.status) == stage { specks_in(square.key.size, depth) } else { 0 }
+    if is_at(square.value, stage) { specks_in(square.key.size, depth) } else { 0 }
   })
 }
 

@@ -2,6 +2,7 @@
 import json
 import server/scenarios { CommandResult, run_command, write_file }
 import ./model
+import ./standing { Rules }
 
 const setup: Str = embed "../example/setup.json"
 const log: Str = embed "../example/log.txt"
@@ -20,6 +21,7 @@ test "the example's report" with scenarios {
   stdout = """
     status             area  squares
     trusted          12.50%        2
+      confirmed       0.00%        0
     awaiting review  17.50%        4
     rejected         20.00%        2
     outdated         10.00%        1
@@ -40,20 +42,20 @@ test "the example's report" with scenarios {
 
 test "the example's squares" with scenarios {
   stdout = """
-    square  status           imagery                   approved by  mapped by
-    A1      outdated         2023-02-21T09:00:00.000Z  -            ann
-    B1      trusted          2023-02-07T10:00:00.000Z  sue          ann
-    C1      rejected         2023-02-07T10:00:00.000Z  -            bo
-    D1      rejected         2023-02-07T10:00:00.000Z  -            chen
-    A2      unmapped         2023-02-21T09:00:00.000Z  -            -
-    B2.nw   trusted          2023-02-07T10:00:00.000Z  sue          ann, bo
-    B2.ne   awaiting review  2023-02-07T10:00:00.000Z  -            ann
-    B2.sw   awaiting review  2023-02-07T10:00:00.000Z  -            ann
-    B2.se   awaiting review  2023-02-07T10:00:00.000Z  -            ann
-    C2      awaiting review  2023-02-07T10:00:00.000Z  -            chen
-    D2      unmapped         2023-02-07T10:00:00.000Z  -            -
-    A3      unmapped         2023-02-21T09:00:00.000Z  -            -
-    B3      unmapped         2023-02-07T10:00:00.000Z  -            -
+    square  status           imagery                   approved by  confirmed by  mapped by
+    A1      outdated         2023-02-21T09:00:00.000Z  -            -             ann
+    B1      trusted          2023-02-07T10:00:00.000Z  sue          -             ann
+    C1      rejected         2023-02-07T10:00:00.000Z  -            -             bo
+    D1      rejected         2023-02-07T10:00:00.000Z  -            -             chen
+    A2      unmapped         2023-02-21T09:00:00.000Z  -            -             -
+    B2.nw   trusted          2023-02-07T10:00:00.000Z  sue          -             ann, bo
+    B2.ne   awaiting review  2023-02-07T10:00:00.000Z  -            -             ann
+    B2.sw   awaiting review  2023-02-07T10:00:00.000Z  -            -             ann
+    B2.se   awaiting review  2023-02-07T10:00:00.000Z  -            -             ann
+    C2      awaiting review  2023-02-07T10:00:00.000Z  -            -             chen
+    D2      unmapped         2023-02-07T10:00:00.000Z  -            -             -
+    A3      unmapped         2023-02-21T09:00:00.000Z  -            -             -
+    B3      unmapped         2023-02-07T10:00:00.000Z  -            -             -
 
     """
   with_tool(() => {
@@ -104,6 +106,7 @@ test "a square that's split before its review is one piece of work" with scenari
   stdout = """
     status             area  squares
     trusted          18.75%        3
+      confirmed       0.00%        0
     awaiting review  25.00%        1
     rejected          6.25%        1
     outdated          0.00%        0
@@ -135,6 +138,7 @@ test "a square that's mapped again is still one piece for each mapper" with scen
   stdout = """
     status             area  squares
     trusted          25.00%        1
+      confirmed       0.00%        0
     awaiting review   0.00%        0
     rejected          0.00%        0
     outdated          0.00%        0
@@ -167,6 +171,7 @@ test "each line that maps new ground makes one piece of it" with scenarios {
   stdout = """
     status             area  squares
     trusted          43.75%        4
+      confirmed       0.00%        0
     awaiting review   6.25%        1
     rejected          0.00%        0
     outdated          0.00%        0
@@ -199,6 +204,7 @@ test "a piece counts until the last of its credits is taken back" with scenarios
   stdout = """
     status             area  squares
     trusted           6.25%        1
+      confirmed       0.00%        0
     awaiting review  31.25%        5
     rejected         12.50%        2
     outdated          0.00%        0
@@ -338,5 +344,51 @@ test "a file that's missing is named" with scenarios {
   with_tool(() => {
     expect run_command(each("report x log", "report setup x"))
       == CommandResult { exit_code: 2, stderr: "square-review: \"x\": no such file or folder\n" }
+  })
+}
+
+fn with_project(area: Str, first_reviewers: Str, rules: Rules, scene: fn()) {
+  written = """
+    \{"area": ["{area}"], "imagery_taken": "2023-02-07T10:00:00Z",
+     "first_reviewers": {json.encode(first_reviewers.words().list())}, "rules": {json.encode(rules)}}
+    """
+  scenarios.run(main, autostart: false, files: [("setup", written[..])], scene)
+}
+
+test "the squares say who confirmed them" with scenarios {
+  input = """
+    mapped A1 by Ann
+    approved A1 by Rex
+    mapped B1 by Ann
+    approved B1 by Rex
+    confirmed A1 by Sue
+    split A1
+    mapped A1.nw by Bo
+    approved A1.nw by Rex
+    imagery A1.ne taken 2023-02-21T09:00:00Z
+    imagery A1.sw taken 2023-02-01T09:00:00Z
+    split B1
+    confirmed B1 by Uma
+    confirmed B1.se by Uma
+    """
+  stdout = """
+    square  status    imagery                   approved by  confirmed by  mapped by
+    A1.nw   trusted   2023-02-07T10:00:00.000Z  rex          -             ann, bo
+    A1.ne   outdated  2023-02-21T09:00:00.000Z  -            -             ann
+    A1.sw   trusted   2023-02-07T10:00:00.000Z  rex          sue           ann
+    A1.se   trusted   2023-02-07T10:00:00.000Z  rex          sue           ann
+    B1.nw   trusted   2023-02-07T10:00:00.000Z  rex          -             ann
+    B1.ne   trusted   2023-02-07T10:00:00.000Z  rex          -             ann
+    B1.sw   trusted   2023-02-07T10:00:00.000Z  rex          -             ann
+    B1.se   trusted   2023-02-07T10:00:00.000Z  rex          uma           ann
+
+    """
+  stderr = """
+    line 12 refused: that square has been split
+
+    """
+  rules = Rules { approvals_to_promote: 3, overturns_to_demote: 2 }
+  with_project("A1:B1", "Rex Sue Uma", rules, () => {
+    expect run_command("squares setup -", input) == CommandResult { stdout, stderr }
   })
 }

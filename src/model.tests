@@ -279,6 +279,7 @@ fn Model.deal(self, people: [Text], count: Size) -> List<List<Text>> {
 
 const titles: Map<Text, Text> = Map.of_pairs([
   ("approved", "trusted"),
+  ("confirmed", "confirmed"),
   ("mapped", "awaiting review"),
   ("rejected", "rejected"),
   ("outdated", "outdated"),
@@ -290,7 +291,10 @@ fn Model.report(self) -> List<Text> {
   var lines: List<Text> = ["status area squares"]
   whole = @plots.sum(plot => specks_in(plot))
   for state, title in titles {
-    plots = @plots.filter(plot => plot.state == state)
+    plots = @plots.filter(plot => {
+      if state == "confirmed" { @confirmation_of(plot) is not none } else { plot.state == state }
+    })
+
     share = plots.sum(plot => specks_in(plot)) * 10_000 / whole
     lines.push("{title} {share / 100}.{share / 10 % 10}{share % 10}% {plots.size}")
   }
@@ -316,13 +320,15 @@ fn specks_in(plot: Plot) -> Int { Int(4).pow(20 - plot.name.count(".")) }
 
 // The same for `squares`.
 fn Model.listing(self) -> List<Text> {
-  var lines: List<Text> = ["square status imagery approved by mapped by"]
+  var lines: List<Text> = ["square status imagery approved by confirmed by mapped by"]
   for plot in @plots.sorted_by(plot => reading_order(plot.name)) {
-    reviewer = if plot.state == "approved" { @verdicts[plot.approved_at - 1].reviewer } else { "-" }
+    reviewers = "{@approver_of(plot) else "-"} {@confirmation_of(plot)?.reviewer else "-"}"
     mappers =
       Set.of(@mappings.filter(each => is_inside(plot.name, each.place)).map(each => each.who))
     mapped_by: Text = if mappers.is_empty() { "-" } else { mappers.keys().join(", ") }
-    lines.push("{plot.name} {titles[plot.state]} {day(@date_of(plot.name))} {reviewer} {mapped_by}")
+    lines.push(
+      "{plot.name} {titles[plot.state]} {day(@date_of(plot.name))} {reviewers} {mapped_by}"
+    )
   }
 
   lines

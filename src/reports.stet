@@ -14,7 +14,8 @@ fn coverage_table(project: Project) -> Text {
   var rows: List<List<Text>> = [["status", "area", "squares"]]
   for stage in Stage.all {
     share = coverage.share(project, stage)
-    rows.push([stage.title, share.percent(), "{share.squares}"])
+    indent = if stage is :confirmed { "  " } else { "" }
+    rows.push([indent + stage.title, share.percent(), "{share.squares}"])
   }
 
   unicode.format_table(rows, [:left, :right, :right])
@@ -43,13 +44,16 @@ fn volunteer_table(project: Project, count: Size) -> Text {
 }
 
 pub fn square_table(project: Project) -> Text {
-  var rows: List<List<Text>> = [["square", "status", "imagery", "approved by", "mapped by"]]
+  var rows: List<List<Text>> = [
+    ["square", "status", "imagery", "approved by", "confirmed by", "mapped by"],
+  ]
   for (id, square) in project.squares() {
     rows.push([
       "{id}",
       coverage.stage_of(square.status).title,
       "{project.imagery_of(id) else panic("a current square is in the area")}",
       if square.status is :approved(approval) { approval.reviewer.name } else { "-" },
+      if square.confirmation is some(confirmation) { confirmation.reviewer.name } else { "-" },
       if square.mappers.is_empty() {
         "-"
       } else {

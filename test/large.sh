@@ -31,12 +31,13 @@ test ! -s err
 cat > expected <<'END'
 status             area  squares
 trusted          25.00%    40000
+  confirmed       0.00%        0
 awaiting review  49.95%    19980
 rejected          0.05%       20
 outdated         25.00%    40000
 unmapped          0.00%        0
 END
-head -n 6 out | diff expected -
+head -n 7 out | diff expected -
 test "$(grep -c '^volunteer [0-9]* *reviewer' out)" = 900
 grep -q '^rex  *mapper' out
 
