@@ -14,17 +14,18 @@ The first prints this, and lists the log's two refused lines on standard error:
 
     status             area  squares
     trusted          12.50%        2
+      confirmed       0.00%        0
     awaiting review  17.50%        4
     rejected         20.00%        2
     outdated         10.00%        1
     unmapped         40.00%        4
 
-    volunteer  standing  approved  rejected  overturned  demoted  next
-    ann        reviewer         2         0      0 of 0        0  review C2, update A1, map D2
-    bo         mapper           1         1      0 of 0        0  fix C1, map A2, map A3
-    chen       mapper           0         1      0 of 0        0  fix D1, map B3, map D2
-    rex        mapper           0         0      0 of 0        1  map B3, map A2, map A3
-    sue        reviewer         0         0      0 of 3        0  review B2.ne, review B2.sw, review B2.se
+    volunteer  standing  approved  rejected  overturned  demoted  confirmed  next
+    ann        reviewer         2         0      0 of 0        0          -  review C2, update A1, map D2
+    bo         mapper           1         1      0 of 0        0          -  fix C1, map A2, map A3
+    chen       mapper           0         1      0 of 0        0          -  fix D1, map B3, map D2
+    rex        mapper           0         0      0 of 0        1          -  map B3, map A2, map A3
+    sue        reviewer         0         0      0 of 3        0      0.00%  review B2.ne, review B2.sw, review B2.se
 
 Shares are of the area, and are rounded down. A line that breaks a rule is refused, and the report
 goes on. The exit code is 1, with no report, if the setup or a line makes no sense, 2 for a wrong

@@ -33,8 +33,10 @@ fn is_at(square: Square, stage: Stage) -> Bool {
 // The percentage is of the area, and is rounded down, so 100.00 means that nothing is left.
 pub data Share { squares: Int, hundredths_of_percent: Int }
 
-pub fn Share.percent(self) -> Text {
-  "{@hundredths_of_percent / 100}.{(@hundredths_of_percent % 100).zero_pad(2)}%"
+pub fn Share.percent(self) -> Text { format_percent(@hundredths_of_percent) }
+
+pub fn format_percent(hundredths: Int) -> Text {
+  "{hundredths / 100}.{(hundredths % 100).zero_pad(2)}%"
 }
 
 pub fn share(project: Project, stage: Stage) -> Share {

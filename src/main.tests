@@ -27,12 +27,12 @@ test "the example's report" with scenarios {
     outdated         10.00%        1
     unmapped         40.00%        4
 
-    volunteer  standing  approved  rejected  overturned  demoted  next
-    ann        reviewer         2         0      0 of 0        0  review C2, update A1, map D2
-    bo         mapper           1         1      0 of 0        0  fix C1, map A2, map A3
-    chen       mapper           0         1      0 of 0        0  fix D1, map B3, map D2
-    rex        mapper           0         0      0 of 0        1  map B3, map A2, map A3
-    sue        reviewer         0         0      0 of 3        0  review B2.ne, review B2.sw, review B2.se
+    volunteer  standing  approved  rejected  overturned  demoted  confirmed  next
+    ann        reviewer         2         0      0 of 0        0          -  review C2, update A1, map D2
+    bo         mapper           1         1      0 of 0        0          -  fix C1, map A2, map A3
+    chen       mapper           0         1      0 of 0        0          -  fix D1, map B3, map D2
+    rex        mapper           0         0      0 of 0        1          -  map B3, map A2, map A3
+    sue        reviewer         0         0      0 of 3        0      0.00%  review B2.ne, review B2.sw, review B2.se
 
     """
   with_tool(() => {
@@ -112,11 +112,11 @@ test "a square that's split before its review is one piece of work" with scenari
     outdated          0.00%        0
     unmapped         50.00%        2
 
-    volunteer  standing  approved  rejected  overturned  demoted  next
-    ann        mapper           1         1      0 of 0        0  fix A1.se
-    bo         mapper           0         0      0 of 0        0  map A2
-    rex        reviewer         0         0      0 of 0        0  review B1
-    sue        reviewer         0         0      0 of 3        0  map B2
+    volunteer  standing  approved  rejected  overturned  demoted  confirmed  next
+    ann        mapper           1         1      0 of 0        0          -  fix A1.se
+    bo         mapper           0         0      0 of 0        0          -  map A2
+    rex        reviewer         0         0      0 of 0        0          -  review B1
+    sue        reviewer         0         0      0 of 3        0      0.00%  map B2
 
     """
   stderr = "line 8 refused: they aren't qualified to review\n"
@@ -144,11 +144,11 @@ test "a square that's mapped again is still one piece for each mapper" with scen
     outdated          0.00%        0
     unmapped         75.00%        3
 
-    volunteer  standing  approved  rejected  overturned  demoted  next
-    ann        mapper           1         0      0 of 0        0  map B1
-    bo         mapper           1         0      0 of 0        0  map A2
-    rex        reviewer         0         0      0 of 1        0  map B2
-    sue        reviewer         0         0      0 of 3        0  map B1
+    volunteer  standing  approved  rejected  overturned  demoted  confirmed  next
+    ann        mapper           1         0      0 of 0        0          -  map B1
+    bo         mapper           1         0      0 of 0        0          -  map A2
+    rex        reviewer         0         0      0 of 1        0          -  map B2
+    sue        reviewer         0         0      0 of 3        0      0.00%  map B1
 
     """
   expect_report(input, CommandResult { stdout })
@@ -177,11 +177,11 @@ test "each line that maps new ground makes one piece of it" with scenarios {
     outdated          0.00%        0
     unmapped         50.00%        2
 
-    volunteer  standing  approved  rejected  overturned  demoted  next
-    ann        reviewer         3         0      0 of 1        0  map A2
-    bo         mapper           1         0      0 of 0        0  map B2
-    rex        reviewer         0         0      0 of 3        0  review A1.ne
-    sue        reviewer         0         0      0 of 2        0  review A1.ne
+    volunteer  standing  approved  rejected  overturned  demoted  confirmed  next
+    ann        reviewer         3         0      0 of 1        0      0.00%  map A2
+    bo         mapper           1         0      0 of 0        0          -  map B2
+    rex        reviewer         0         0      0 of 3        0      0.00%  review A1.ne
+    sue        reviewer         0         0      0 of 2        0          -  review A1.ne
 
     """
   expect_report(input, CommandResult { stdout })
@@ -210,11 +210,11 @@ test "a piece counts until the last of its credits is taken back" with scenarios
     outdated          0.00%        0
     unmapped         50.00%        2
 
-    volunteer  standing  approved  rejected  overturned  demoted  next
-    ann        mapper           1         1      0 of 0        0  fix A1.nw
-    bo         mapper           0         1      0 of 0        0  fix B1.nw
-    rex        mapper           0         0      0 of 0        1  map A2
-    sue        reviewer         0         0      0 of 1        0  review B1.ne
+    volunteer  standing  approved  rejected  overturned  demoted  confirmed  next
+    ann        mapper           1         1      0 of 0        0          -  fix A1.nw
+    bo         mapper           0         1      0 of 0        0          -  fix B1.nw
+    rex        mapper           0         0      0 of 0        1          -  map A2
+    sue        reviewer         0         0      0 of 1        0      0.00%  review B1.ne
 
     """
   expect_report(input, CommandResult { stdout })
@@ -390,5 +390,61 @@ test "the squares say who confirmed them" with scenarios {
   rules = Rules { approvals_to_promote: 3, overturns_to_demote: 2 }
   with_project("A1:B1", "Rex Sue Uma", rules, () => {
     expect run_command("squares setup -", input) == CommandResult { stdout, stderr }
+  })
+}
+
+test "only a second, qualified reviewer can confirm, and the report shows it" with scenarios {
+  input = """
+    mapped A1 by Uma
+    confirmed A1 by Sue
+    mapped A1 by Ann
+    approved A1 by Rex
+    confirmed A1 by Rex
+    confirmed A1 by Uma
+    confirmed A1 by Bo
+    confirmed A1 by Sue
+    mapped B1 by Ann
+    approved B1 by Rex
+    confirmed B1 by Uma
+    confirmed B1 by Sue
+    mapped A2 by Ann
+    approved A2 by Rex
+    """
+  stdout = """
+    status             area  squares
+    trusted          75.00%        3
+      confirmed      50.00%        2
+    awaiting review   0.00%        0
+    rejected          0.00%        0
+    outdated          0.00%        0
+    unmapped         25.00%        1
+
+    volunteer  standing  approved  rejected  overturned  demoted  confirmed  next
+    ann        reviewer         3         0      0 of 0        0          -  map B2
+    rex        reviewer         0         0      0 of 3        0     66.66%  map B2
+    sue        reviewer         0         0      0 of 1        0          -  map B2
+    uma        reviewer         0         0      0 of 1        0          -  map B2
+
+    """
+  stderr = """
+    line 2 refused: that square has to be approved first
+    line 5 refused: they gave that square's approval
+    line 6 refused: they mapped that square, or one that it was split from
+    line 7 refused: they aren't qualified to review
+    line 12 refused: that square is already confirmed
+
+    """
+  rules = Rules { approvals_to_promote: 3, overturns_to_demote: 2 }
+  with_project("A1:B2", "Rex Sue Uma", rules, () => {
+    expect run_command("report setup - -n 1", input) == CommandResult { stdout, stderr }
+  })
+}
+
+test "a recheck_percent that isn't a whole number from 0 to 100 is a bad setup" with scenarios {
+  value = each("101", "-1", "50.5", `"50"`, "true", "null")
+  with_tool(() => {
+    write_file("setup", setup.replace(`"rules": {`, `"rules": {"recheck_percent": ` + value + ","))
+    run = run_command("report setup -")
+    expect run.exit_code == 1 and run.stdout == "" and run.stderr.contains("recheck_percent")
   })
 }

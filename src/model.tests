@@ -295,11 +295,10 @@ fn Model.report(self) -> List<Text> {
       if state == "confirmed" { @confirmation_of(plot) is not none } else { plot.state == state }
     })
 
-    share = plots.sum(plot => specks_in(plot)) * 10_000 / whole
-    lines.push("{title} {share / 100}.{share / 10 % 10}{share % 10}% {plots.size}")
+    lines.push("{title} {percent(plots.sum(plot => specks_in(plot)), whole)} {plots.size}")
   }
 
-  lines.append(["", "volunteer standing approved rejected overturned demoted next"])
+  lines.append(["", "volunteer standing approved rejected overturned demoted confirmed next"])
   people =
     names.filter(who => appointed.has(who) or @mappings.any(each => each.who == who)).sorted()
   for at, tasks in @deal(people, 3) {
@@ -309,10 +308,24 @@ fn Model.report(self) -> List<Text> {
     (given, overturned) = @given(who)
     demotions = @demotions.count(((name, _)) => name == who)
     next: Text = if tasks.is_empty() { "nothing to do" } else { tasks.join(", ") }
-    lines.push("{who} {standing} {good} {bad} {overturned} of {given} {demotions} {next}")
+    (confirmed, trusted) = @areas_approved_by(who)
+    share: Text = if trusted == 0 { "-" } else { percent(confirmed, trusted) }
+    lines.push("{who} {standing} {good} {bad} {overturned} of {given} {demotions} {share} {next}")
   }
 
   lines
+}
+
+fn percent(part: Int, whole: Int) -> Text {
+  share = part * 10_000 / whole
+  "{share / 100}.{share / 10 % 10}{share % 10}%"
+}
+
+// The specks of trusted ground that someone approved: those that are confirmed, and all of them.
+fn Model.areas_approved_by(self, who: Text) -> (Int, Int) {
+  trusted = @plots.filter(plot => @approver_of(plot) == who)
+  confirmed = trusted.filter(plot => @confirmation_of(plot) is not none)
+  (confirmed.sum(plot => specks_in(plot)), trusted.sum(plot => specks_in(plot)))
 }
 
 // A speck is a cell that's been split 20 times, which is far deeper than these logs go.

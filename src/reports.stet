@@ -3,6 +3,7 @@ import unicode
 import ./coverage { Stage }
 import ./project { Project }
 import ./suggestions { Plan }
+import ./tally { Tally }
 import ./volunteer { Volunteer }
 
 // The coverage, and then each volunteer's standing and next squares.
@@ -23,9 +24,10 @@ fn coverage_table(project: Project) -> Text {
 
 fn volunteer_table(project: Project, count: Size) -> Text {
   roster = project.roster
+  tally = Tally.new(project)
   volunteers = roster.records.keys().sorted_by(volunteer => volunteer.name[..])
   var rows: List<List<Text>> = [
-    ["volunteer", "standing", "approved", "rejected", "overturned", "demoted", "next"],
+    ["volunteer", "standing", "approved", "rejected", "overturned", "demoted", "confirmed", "next"],
   ]
   for plan in suggestions.suggest(project, volunteers, count) {
     record = roster.records[plan.volunteer]
@@ -36,11 +38,12 @@ fn volunteer_table(project: Project, count: Size) -> Text {
       "{record.rejections}",
       "{record.overturned.size} of {record.approvals_given}",
       "{record.demotions}",
+      tally.confirmed_share(plan.volunteer).map(share => coverage.format_percent(share)) else "-",
       describe_tasks(plan, count),
     ])
   }
 
-  unicode.format_table(rows, [:left, :left, :right, :right, :right, :right])
+  unicode.format_table(rows, [:left, :left, :right, :right, :right, :right, :right])
 }
 
 pub fn square_table(project: Project) -> Text {

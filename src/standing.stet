@@ -7,7 +7,7 @@ import ./volunteer { Volunteer }
 pub type Threshold = Int where it >= 1
 pub type Percent = Int where 0 <= it <= 100
 
-// The coordinator's rules. With their defaults, the two percentages have no effect.
+// The coordinator's rules. With their defaults, the percentages have no effect.
 pub data Rules {
   // A volunteer may review while this many pieces of their work are approved,
   approvals_to_promote: Threshold,
@@ -20,6 +20,9 @@ pub data Rules {
 
   // if that's more than this share of the approvals that they gave.
   max_overturned_percent: Percent = 0,
+
+  // This share of the trusted area that each reviewer approved should get a second look.
+  recheck_percent: Percent = 0,
 }
 
 pub Rules is Json
