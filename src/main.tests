@@ -448,3 +448,171 @@ test "a recheck_percent that isn't a whole number from 0 to 100 is a bad setup" 
     expect run.exit_code == 1 and run.stdout == "" and run.stderr.contains("recheck_percent")
   })
 }
+
+test "one rejection demotes two, and a square whose confirmation ended is due again"
+    with scenarios {
+  input = """
+    mapped A1 by Ann
+    approved A1 by Rex
+    mapped B1 by Ann
+    approved B1 by Rex
+    mapped C1 by Bo
+    approved C1 by Uma
+    confirmed A1 by Sue
+    confirmed B1 by Val
+    confirmed C1 by Sue
+    rejected A1 by Uma
+    """
+  stdout = """
+    status             area  squares
+    trusted          16.66%        1
+      confirmed       0.00%        0
+    awaiting review  16.66%        1
+    rejected         16.66%        1
+    outdated          0.00%        0
+    unmapped         50.00%        3
+
+    volunteer  standing  approved  rejected  overturned  demoted  confirmed  next
+    ann        mapper           0         1      0 of 0        0          -  fix A1
+    bo         mapper           1         0      0 of 0        0          -  map B2
+    rex        mapper           0         0      0 of 0        1          -  map A2
+    sue        mapper           0         0      0 of 0        1          -  map C2
+    uma        reviewer         0         0      0 of 1        0      0.00%  review B1
+    val        reviewer         0         0      0 of 1        0          -  recheck C1
+
+    """
+  rules = Rules { approvals_to_promote: 3, overturns_to_demote: 1, recheck_percent: 50 }
+  with_project("A1:C2", "Rex Sue Uma Val", rules, () => {
+    expect run_command("report setup - -n 1", input) == CommandResult { stdout }
+  })
+}
+
+test "an approver who has been overturned is due beyond the percent" with scenarios {
+  input = """
+    mapped A1 by Ann
+    approved A1 by Rex
+    mapped B1 by Ann
+    approved B1 by Rex
+    mapped C1 by Ann
+    approved C1 by Rex
+    mapped D1 by Ann
+    approved D1 by Rex
+    confirmed A1 by Sue
+    confirmed B1 by Sue
+    split A1
+    rejected A1.nw by Uma
+    rejected A1.ne by Uma
+    rejected B1 by Sue
+    """
+  stdout = """
+    status             area  squares
+    trusted          62.50%        4
+      confirmed      12.50%        2
+    awaiting review   0.00%        0
+    rejected         37.50%        3
+    outdated          0.00%        0
+    unmapped          0.00%        0
+
+    volunteer  standing  approved  rejected  overturned  demoted  confirmed  next
+    ann        mapper           2         3      0 of 0        0          -  fix B1
+    rex        reviewer         0         0      2 of 4        0     20.00%  fix A1.nw
+    sue        reviewer         0         0      1 of 2        0          -  recheck C1
+    uma        reviewer         0         0      0 of 0        0          -  recheck D1
+
+    """
+  rules = Rules { approvals_to_promote: 3, overturns_to_demote: 3, recheck_percent: 10 }
+  with_project("A1:D1", "Rex Sue Uma", rules, () => {
+    expect run_command("report setup - -n 1", input) == CommandResult { stdout }
+  })
+}
+
+test "rechecks stop once the percent would be reached" with scenarios {
+  input = """
+    mapped A1 by Ann
+    approved A1 by Rex
+    mapped B1 by Ann
+    approved B1 by Rex
+    mapped C1 by Ann
+    approved C1 by Rex
+    mapped D1 by Ann
+    approved D1 by Rex
+    mapped E1 by Ann
+    approved E1 by Rex
+    mapped F1 by Ann
+    approved F1 by Rex
+    """
+  stdout = """
+    rex  nothing to do
+    ann  nothing to do
+    sue  recheck A1, recheck B1
+    uma  recheck C1
+
+    """
+  rules = Rules { approvals_to_promote: 3, overturns_to_demote: 2, recheck_percent: 50 }
+  with_project("A1:F1", "Rex Sue Uma", rules, () => {
+    expect run_command("next setup - Rex Ann Sue Uma -n 2", input) == CommandResult { stdout }
+  })
+}
+
+test "rechecks come between reviews and fixes, and are weighed by area" with scenarios {
+  input = """
+    mapped A1 by Ann
+    approved A1 by Rex
+    mapped B1 by Ann
+    approved B1 by Rex
+    mapped C1 by Ann
+    approved C1 by Rex
+    confirmed C1 by Sue
+    split C1
+    split B1
+    mapped D1 by Ann
+    mapped A2 by Bo
+    rejected A2 by Rex
+    """
+  stdout = """
+    sue  review D1, recheck B1.nw, recheck B1.ne, fix A2, map B2
+
+    """
+  rules = Rules { approvals_to_promote: 3, overturns_to_demote: 2, recheck_percent: 50 }
+  with_project("A1:D2", "Rex Sue Uma", rules, () => {
+    expect run_command("next setup - Sue -n 5", input) == CommandResult { stdout }
+  })
+}
+
+test "a recheck goes only to someone who could confirm it" with scenarios {
+  input = """
+    mapped A1 by Ann
+    approved A1 by Rex
+    mapped B1 by Ann
+    approved B1 by Rex
+    confirmed A1 by Sue
+    mapped C1 by Uma
+    approved C1 by Sue
+    mapped A2 by Bo
+    approved A2 by Sue
+    mapped B2 by Bo
+    approved B2 by Sue
+    confirmed A2 by Rex
+    """
+  stdout = """
+    status             area  squares
+    trusted          83.33%        5
+      confirmed      33.33%        2
+    awaiting review   0.00%        0
+    rejected          0.00%        0
+    outdated          0.00%        0
+    unmapped         16.66%        1
+
+    volunteer  standing  approved  rejected  overturned  demoted  confirmed  next
+    ann        mapper           2         0      0 of 0        0          -  map C2
+    bo         mapper           2         0      0 of 0        0          -  map C2
+    rex        reviewer         0         0      0 of 3        0     50.00%  recheck B2, map C2
+    sue        reviewer         0         0      0 of 4        0     33.33%  map C2
+    uma        reviewer         1         0      0 of 0        0          -  map C2
+
+    """
+  rules = Rules { approvals_to_promote: 3, overturns_to_demote: 2, recheck_percent: 50 }
+  with_project("A1:C2", "Rex Sue Uma", rules, () => {
+    expect run_command("report setup - -n 2", input) == CommandResult { stdout }
+  })
+}

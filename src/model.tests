@@ -38,6 +38,7 @@ data Model {
   demotions: List<(Text, Int)> = [],  // Who was demoted, and by which verdict.
   last_place: Map<Text, Text> = Map(),
   log: List<(Step, Bool)> = [],  // Each step, and whether it was accepted.
+  has_limited_rechecks: Bool = false,
 }
 
 fn is_inside(inner: Str, outer: Str) -> Bool { "{inner}.".starts_with("{outer}.") }
@@ -244,6 +245,19 @@ fn steps_between(one: Str, other: Str) -> Int {
   max((Int(one[0]) - Int(other[0])).abs(), (Int(one[1]) - Int(other[1])).abs())
 }
 
+// The squares that have been dealt so far count as confirmed.
+fn Model.is_due(self, who: Text, dealt: [Text]) -> Bool {
+  (confirmed, trusted) = @areas_approved_by(who)
+  promised = @plots.filter(plot => @approver_of(plot) == who and dealt.has(plot.name))
+  looked_at = confirmed + promised.sum(plot => specks_in(plot))
+  @rules.recheck_percent > 0
+    and (100 * looked_at / trusted < @rules.recheck_percent or @given(who).1 > 0)
+}
+
+fn Model.needs_recheck(self, plot: Plot, dealt: [Text]) -> Bool {
+  @approver_of(plot) is some(approver) and not dealt.has(plot.name) and @is_due(approver, dealt)
+}
+
 // Deals by the rules in NOTES.md, and returns each person's tasks, such as "fix A1.nw".
 fn Model.deal(self, people: [Text], count: Size) -> List<List<Text>> {
   jobs = Map.of_pairs([
@@ -251,6 +265,7 @@ fn Model.deal(self, people: [Text], count: Size) -> List<List<Text>> {
     ("outdated", "update"),
     ("rejected", "fix"),
     ("mapped", "review"),
+    ("approved", "recheck"),
   ])
   var dealt = @plots
     .filter(plot => plot.state == "rejected" and people.has(plot.author))
@@ -258,7 +273,7 @@ fn Model.deal(self, people: [Text], count: Size) -> List<List<Text>> {
 
   people.map(who => {
     wanted: List<Text> = if @may_review(who) {
-      ["mapped", "rejected", "outdated", "unmapped"]
+      ["mapped", "approved", "rejected", "outdated", "unmapped"]
     } else {
       ["unmapped", "outdated", "rejected"]
     }
@@ -266,15 +281,29 @@ fn Model.deal(self, people: [Text], count: Size) -> List<List<Text>> {
     ranked = @plots
       .filter(plot => wanted.has(plot.state))
       .filter(plot => plot.state != "mapped" or not @has_mapped(who, plot.name))
+      .filter(plot => plot.state != "approved" or @may_confirm(who, plot))
       .sorted_by(plot => reading_order(plot.name))
       .sorted_by(plot => steps_between(plot.name, @last_place.get(who) else plot.name))
       .sorted_by(plot => wanted.find(plot.state) else panic("it's wanted"))
       .sorted_by(plot => dealt.count(name => name == plot.name))
       .sorted_by(plot => plot.state != "rejected" or plot.author != who)
 
-    for plot in ranked.first_items(count) { dealt.push(plot.name) }
-    ranked.first_items(count).map(plot => "{jobs[plot.state]} {plot.name}")
+    var tasks = List<Text>()
+    for plot in ranked {
+      if tasks.size < count and (plot.state != "approved" or @needs_recheck(plot, dealt)) {
+        dealt.push(plot.name)
+        tasks.push("{jobs[plot.state]} {plot.name}")
+      }
+    }
+
+    tasks
   })
+}
+
+// Whether dealing one recheck would be enough to stop another from being offered.
+fn Model.deal_reaches_percent(self) -> Bool {
+  due = @plots.filter(plot => @confirmation_of(plot) is none and @needs_recheck(plot, []))
+  due.any(one => due.any(other => other != one and not @needs_recheck(other, [one.name])))
 }
 
 const titles: Map<Text, Text> = Map.of_pairs([
@@ -438,8 +467,8 @@ fn random_step(edit rng: random.Rng, model: Model, number: Int) -> Step {
   step
 }
 
-// Each person is offered three different squares, or all that they could work on, and the model
-// accepts each one.
+// Each person is offered three different squares, or all the open ones that they could work on, and
+// the model accepts each one. It accepts either verdict of a recheck.
 fn check_suggestions(real: Project, model: Model) {
   for plan in suggestions.suggest(real, names.map(name => person(name)), 3) {
     who = plan.volunteer.name
@@ -449,8 +478,16 @@ fn check_suggestions(real: Project, model: Model) {
         or trial.follow(Step { action: :approve, place: plot.name, who, taken: 0 })
     })
 
-    expect Set.of(plan.tasks.map(task => task.square)).size == min(3, open.size)
-    for task in plan.tasks {
+    rechecks = plan.tasks.filter(task => task.job is :recheck)
+    for task in rechecks {
+      for action in [Action.confirm, :reject] {
+        var trial = copy model
+        expect trial.follow(Step { action, place: "{task.square}", who, taken: 0 })
+      }
+    }
+
+    expect Set.of(plan.tasks.map(task => task.square)).size == min(3, open.size + rechecks.size)
+    for task in plan.tasks.filter(task => task.job is not :recheck) {
       expect open.any(
         plot => plot.name == "{task.square}" and (plot.state == "mapped") == (task.job is :review)
       )
@@ -469,11 +506,13 @@ fn check_dealing(edit rng: random.Rng, real: Project, model: Model) {
     == model.deal(people, count)
 }
 
-// However many squares are asked for, nobody who has work is told that they have none.
+// However many squares are asked for, nobody who has work is told that they have none, unless it's
+// rechecks that went to those before them.
 fn check_idleness(real: Project, model: Model, count: Size) {
-  for line in unaligned(reports.next_table(real, names.map(name => person(name)), count)) {
+  for at, line in unaligned(reports.next_table(real, names.map(name => person(name)), count)) {
     if line.strip_suffix(" nothing to do") is some(who) {
-      expect model.deal([copy who], 1)[0].is_empty()
+      expect model.deal([copy who], 1)[0].all(task => task.starts_with("recheck"))
+      expect count > 0 and model.deal(names, count)[at].is_empty()
     }
   }
 }
@@ -490,6 +529,7 @@ fn compare(seed: u64) -> Model {
     max_rejected_percent: [100, 50, 25, 0][rng.below(4)],
     overturns_to_demote: 1 + rng.below(3),
     max_overturned_percent: [0, 20, 50, 100][rng.below(4)],
+    recheck_percent: [0, 1, 25, 50, 100][rng.below(5)],
   }
 
   cells = ["A1", "B1", "A2", "B2", "A3", "B3"]
@@ -516,6 +556,7 @@ fn compare(seed: u64) -> Model {
 
     check_dealing(edit dealer, real, model)
     if number % 10 == 0 {
+      if model.deal_reaches_percent() { model.has_limited_rechecks = true }
       check_suggestions(real, model)
       check_idleness(real, model, dealer.below(6))
       expect unaligned(reports.overview(real, 3)) == model.report()
@@ -554,6 +595,7 @@ test "a project agrees with the model after every step of a long log" {
   expect models.count(model => model.has_shaken_piece()) >= 20
   expect models.count(model => model.has_overturned_confirmation()) >= 20
   expect models.count(model => model.has_double_demotion()) >= 5
+  expect models.count(model => model.has_limited_rechecks) >= 20
 }
 
 // With `stet test --for`, this one goes on to logs that have never been tried.

@@ -1,6 +1,7 @@
 // Which squares each volunteer should take next.
 import ./grid { SquareId }
 import ./project { Project, has_no_repeats, is_listed }
+import ./rechecks { Rechecks }
 import ./square { Square }
 import ./volunteer { Volunteer }
 
@@ -8,9 +9,10 @@ import ./volunteer { Volunteer }
 // untangle earlier work.
 pub table Job | beginner_rank: Int | reviewer_rank: Int {
   review      | 0                  | 0
-  fix         | 3                  | 1
-  update      | 2                  | 2
-  map         | 1                  | 3
+  recheck     | 0                  | 1
+  fix         | 3                  | 2
+  update      | 2                  | 3
+  map         | 1                  | 4
 }
 
 pub data Task { job: Job, square: SquareId }
@@ -45,7 +47,8 @@ pub proof fn jobs_are_accepted(project: Project, id: SquareId, volunteer: Volunt
 }
 
 // Deals up to `count` squares to each of these volunteers in turn, best first. A square that's been
-// dealt is offered again only to someone who has too little else to do.
+// dealt is offered again only to someone who has too little else to do, and never for a
+// second recheck.
 pub fn suggest(project: Project, volunteers: [Volunteer], count: Size) -> List<Plan> {
   claim result.size == volunteers.size
   claim every at, plan in result { plan.volunteer == volunteers[at] }
@@ -58,8 +61,10 @@ pub fn suggest(project: Project, volunteers: [Volunteer], count: Size) -> List<P
     if square.status is :rejected(mapper) and volunteers.has(mapper) { 1 } else { 0 }
   })
 
+  var rechecks = Rechecks.new(project)
   volunteers.map(volunteer => {
-    Plan { volunteer, tasks: deal_to(project, volunteer, open, edit times_offered, count) }
+    tasks = deal_to(project, volunteer, open, edit times_offered, edit rechecks, count)
+    Plan { volunteer, tasks }
   })
 }
 
@@ -74,14 +79,26 @@ fn deal_to(
   volunteer: Volunteer,
   open: [(SquareId, read Square)],
   edit times_offered: [Int],
+  edit rechecks: Rechecks,
   count: Size,
 ) -> List<Task> {
   proved require are_open_squares(project, open)
   claim is_good_offer(project, volunteer, result, count)
 
-  chosen = best(fits(project, volunteer, open, times_offered), count)
+  var chosen = best(fits(project, volunteer, open, times_offered), count)
+  ahead = chosen.count(((fit, _)) => is_before_rechecks(fit))
+  second_looks = rechecks.deal_to(project, volunteer, count - ahead)
+  chosen.truncate(count - second_looks.size)
+
   for (fit, _) in chosen { times_offered[fit.position] += 1 }
-  chosen.map(((fit, job)) => Task { job, square: open[fit.position].0 })
+  tasks = chosen.map(((fit, job)) => Task { job, square: open[fit.position].0 })
+  tasks[..ahead] + second_looks.map(square => Task { job: :recheck, square }) + tasks[ahead..]
+}
+
+// A recheck is never offered twice, so all of them come at the same place in the order.
+fn is_before_rechecks(fit: Fit) -> Bool {
+  rank = Job.recheck.reviewer_rank
+  fit < Fit { is_not_own_fix: true, times_offered: 0, rank, distance: 0, position: 0 }
 }
 
 // Picks the best few in one pass. `sorted.smallest` does that too, but a proof can't tell that its
@@ -192,6 +209,8 @@ spec fn is_useful(project: Project, volunteer: Volunteer, task: Task) -> Bool {
     :update => can_map and square.status is :outdated
     :fix => can_map and square.status is :rejected(_)
     :review => project.refusal(:approved(task.square, volunteer)) is none
+      and project.refusal(:rejected(task.square, volunteer)) is none
+    :recheck => project.refusal(:confirmed(task.square, volunteer)) is none
       and project.refusal(:rejected(task.square, volunteer)) is none
   }
 }

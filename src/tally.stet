@@ -12,6 +12,8 @@ data Areas { trusted: Integer, confirmed: Integer }
 // can be split to any depth, so those counts may not fit in an Int.
 pub type Tally { pub readonly depth: Size, by_approver: Map<Volunteer, Areas> = Map() }
 
+pub fn Tally.empty() -> Tally { Tally { depth: 0 } }
+
 pub fn Tally.new(project: Project) -> Tally {
   var tally = Tally { depth: deepest_split(project) }
   for _, tiling in project.cells { tally.add_cell(tiling) }
@@ -41,7 +43,7 @@ fn Tally.add_trusted(edit self, approver: Volunteer, splits: Size) {
   areas.trusted = areas.trusted.add(specks)
 }
 
-fn Tally.add_confirmed(edit self, approver: Volunteer, splits: Size) {
+pub fn Tally.add_confirmed(edit self, approver: Volunteer, splits: Size) {
   specks = @specks(splits)
   edit areas = @areas(approver)
   areas.confirmed = areas.confirmed.add(specks)
