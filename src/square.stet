@@ -26,8 +26,8 @@ pub type Square {
   pub readonly mappers: List<Mapper>,
 
   // A second reviewer's approval of the same work, which has a number of its own and earns no
-  // credit.
-  pub readonly confirmation: Approval? = none,
+  // credit. It's behind a pointer, so that the many squares without one stay small.
+  pub readonly confirmation: Frozen<Approval>? = none,
 }
   claim if @status is :approved(approval) { not @has_mapper(approval.reviewer) }
   claim if @status is :approved(approval) { @has_mapper(approval.mapper) }
@@ -77,7 +77,7 @@ pub fn Square.confirm(edit self, confirmation: Approval) {
     and approval.mapper == confirmation.mapper
     and not @has_mapper(confirmation.reviewer)
 
-  @confirmation = confirmation
+  @confirmation = Frozen.of(confirmation)
 }
 
 // Returns whose work a reviewer would be judging, or none if there's nothing to judge.
