@@ -349,6 +349,36 @@ pub fn Project.apply(edit self, event: Event) {
     }
   }
 
+  // A trusted square is confirmed once, by any qualified reviewer who had no part in it so far.
+  claim if event is :confirmed(id, reviewer) {
+    succeeds
+      == (before.square(id) is some(square)
+        and square.status is :approved(approval)
+        and square.confirmation is none
+        and before.roster.is_qualified(reviewer)
+        and not square.has_mapper(reviewer)
+        and approval.reviewer != reviewer)
+  }
+
+  claim if succeeds and event is :confirmed(id, reviewer) { @is_confirmed_by(id, reviewer) }
+
+  // There's no other way to a confirmation but a split, and it never passes to another approval.
+  claim every id: SquareId {
+    if @square(id) is some(now) and now.confirmation is some(confirmation) {
+      before.square_or_parent(id) is some(was)
+        and was.status == now.status
+        and (was.confirmation == now.confirmation
+          or (succeeds and event == :confirmed(id, confirmation.reviewer)))
+    }
+  }
+
+  // No confirmation is lost without a reason.
+  claim every id: SquareId {
+    if before.square(id) is some(was) and @square(id) is some(now) {
+      keeps_confirmation(was, now, before.roster, @roster)
+    }
+  }
+
   // A current square can always be split, and each quarter starts out just like it.
   claim if event is :split(id) and before.square(id) is some(was) {
     @square(id) is none
@@ -414,13 +444,14 @@ pub fn Project.apply(edit self, event: Event) {
     }
   }
 
-  // Nobody is demoted unless someone else who is qualified rejects a square that they approved.
+  // Nobody is demoted unless someone else who is qualified rejects a square that they approved or
+  // confirmed.
   claim every volunteer: Volunteer {
     if @roster.demotions(volunteer) != before.roster.demotions(volunteer) {
       event is :rejected(id, challenger)
         and challenger != volunteer
         and before.roster.is_qualified(challenger)
-        and before.is_approved_by(id, volunteer)
+        and (before.is_approved_by(id, volunteer) or before.is_confirmed_by(id, volunteer))
     }
   }
 
@@ -445,6 +476,7 @@ pub fn Project.apply(edit self, event: Event) {
 fn Project.map(edit self, ground: SquareId, mapper: Volunteer) {
   proved require @refusal(:mapped(ground, mapper)) is none
   claim counts_pieces(old self, ground, mapper, self)
+  claim @has_same_imagery(old self)
   claim @roster.has_same_records((old self).roster)
   claim every id: SquareId {
     if (old self).square(id) is some(was) and is_within(id, ground) {
@@ -482,7 +514,9 @@ fn Project.cover_block(edit self, block: Block, taken: Moment) {
 fn Project.approve(edit self, id: SquareId, reviewer: Volunteer) {
   proved require @refusal(:approved(id, reviewer)) is none
   claim scores_approval(old self, id, reviewer, self)
+  claim @has_same_imagery(old self)
   claim @is_approved_by(id, reviewer) and @square(id)?.mappers == (old self).square(id)?.mappers
+  claim @square(id) is some(now) and now.confirmation is none
   claim every other: SquareId { other == id or @square(other) == (old self).square(other) }
 
   before = @square(id) else panic("a square that's under review is current")
@@ -497,6 +531,12 @@ fn Project.approve(edit self, id: SquareId, reviewer: Volunteer) {
 
 fn Project.confirm(edit self, id: SquareId, reviewer: Volunteer) {
   proved require @refusal(:confirmed(id, reviewer)) is none
+  claim scores_confirmation(old self, id, reviewer, self)
+  claim @has_same_imagery(old self)
+  claim @is_confirmed_by(id, reviewer)
+  claim @square(id)?.status == (old self).square(id)?.status
+  claim @square(id)?.mappers == (old self).square(id)?.mappers
+  claim every other: SquareId { other == id or @square(other) == (old self).square(other) }
 
   mapper = @square(id)?.author() else panic("a trusted square has an author")
   @approvals_given += 1
@@ -514,17 +554,21 @@ fn Project.reject(edit self, id: SquareId, reviewer: Volunteer) {
         and now.mappers == was.mappers
         and (now.status == was.status
           or (is_traced(was) and now.status is :mapped(_) | :rejected(_)))
+        and (now.confirmation is none or now == was)
     }
   }
 
   claim every other: SquareId {
     if other != id and (old self).square(other) is some(was) {
-      @square(other) == was or is_reopened(old self, other, self)
+      @square(other) is some(now)
+        and (now.status == was.status or is_reopened(old self, other, self))
+        and keeps_confirmation(was, now, (old self).roster, @roster)
     }
   }
 
   claim carries_out_demotions(old self, self)
   claim scores_rejection(old self, id, reviewer, self)
+  claim @has_same_imagery(old self)
 
   before = @square(id) else panic("a square that's under review is current")
   mapper = before.author() else panic("a square that's under review has an author")
@@ -539,6 +583,20 @@ fn Project.reject(edit self, id: SquareId, reviewer: Volunteer) {
 }
 
 fn Project.overturn(edit self, approval: Approval, challenger: Volunteer) {
+  spec is_demotion = (old self).roster.would_demote(approval, challenger)
+  claim @roster.follows_overturn((old self).roster, approval, challenger)
+  claim every id: SquareId {
+    @square(id) == (old self).square(id)
+      .map(was => if is_demotion { was.reopened(approval.reviewer) } else { was })
+  }
+
+  claim if is_demotion { not @roster.is_qualified(approval.reviewer) }
+  claim every volunteer: Volunteer {
+    @roster.demotions(volunteer)
+      == (old self).roster.demotions(volunteer)
+        + if is_demotion and volunteer == approval.reviewer { 1 } else { 0 }
+  }
+
   if @roster.overturn(approval, challenger) { @reopen(approval.reviewer) }
 }
 
@@ -671,6 +729,12 @@ spec fn Project.has_imagery(self, id: SquareId, date: Moment) -> Bool {
   @cells.get(id.cell) is some(tiling) and tiling.imagery.covers(id.quarters, date)
 }
 
+spec fn Project.has_same_imagery(self, before: Project) -> Bool {
+  every id: SquareId {
+    every date: Moment { @has_imagery(id, date) == before.has_imagery(id, date) }
+  }
+}
+
 spec fn Project.has_no_future_imagery(self) -> Bool {
   every id: SquareId {
     every date: Moment {
@@ -722,6 +786,14 @@ spec fn is_reopened(before: Project, id: SquareId, after: Project) -> Bool {
     and after.square(id)?.status == :mapped(approval.mapper)
 }
 
+// A confirmation lasts as long as its approval does, unless its own reviewer is demoted.
+spec fn keeps_confirmation(was: Square, now: Square, before: Roster, after: Roster) -> Bool {
+  confirmation = was.confirmation else return true
+  now.confirmation == was.confirmation
+    or now.status is not :approved(_)
+    or after.demotions(confirmation.reviewer) > before.demotions(confirmation.reviewer)
+}
+
 spec fn is_self_approval(earlier: Event, later: Event) -> Bool {
   earlier is :mapped(mapped, mapper)
     and later is :approved(approved, reviewer)
@@ -740,6 +812,12 @@ spec fn Project.is_approved_by(self, id: SquareId, reviewer: Volunteer) -> Bool 
   @square(id) is some(square)
     and square.status is :approved(approval)
     and approval.reviewer == reviewer
+}
+
+spec fn Project.is_confirmed_by(self, id: SquareId, reviewer: Volunteer) -> Bool {
+  @square(id) is some(square)
+    and square.confirmation is some(confirmation)
+    and confirmation.reviewer == reviewer
 }
 
 spec fn counts_pieces(
@@ -775,12 +853,13 @@ spec fn Project.square_or_parent(self, id: SquareId) -> Square? {
   @square(SquareId { cell: id.cell, quarters: id.quarters[..id.quarters.size - 1] })
 }
 
-// A demotion leaves the reviewer with no standing and no approvals.
+// A demotion leaves the reviewer with no standing, no approvals and no confirmations.
 spec fn carries_out_demotions(before: Project, after: Project) -> Bool {
   every reviewer: Volunteer {
     if after.roster.demotions(reviewer) != before.roster.demotions(reviewer) {
       not after.roster.is_qualified(reviewer)
         and every id: SquareId { not after.is_approved_by(id, reviewer) }
+        and every id: SquareId { not after.is_confirmed_by(id, reviewer) }
     }
   }
 }
@@ -819,12 +898,14 @@ spec fn scores_confirmation(
   reviewer: Volunteer,
   after: Project,
 ) -> Bool {
+  opaque
   after.approvals_given == before.approvals_given + 1
     and after.square(id)?.confirmation?.number == after.approvals_given
     and after.roster.follows_confirmation(before.roster, reviewer)
 }
 
-// Rejecting an approved square counts as a rejection, and then as an overturn.
+// Rejecting an approved square counts as a rejection, and then as an overturn. If it was
+// confirmed, that's a second overturn.
 spec fn scores_rejection(
   before: Project,
   id: SquareId,
@@ -838,7 +919,14 @@ spec fn scores_rejection(
       author == mapper and after.roster.follows_rejection(before.roster, mapper)
     some(:approved(approval)) => approval.mapper == mapper and any between: Roster {
       between.follows_rejection(before.roster, mapper)
-        and after.roster.follows_overturn(between, approval, reviewer)
+        and if before.square(id)?.confirmation is some(confirmation) {
+          any later: Roster {
+            later.follows_overturn(between, approval, reviewer)
+              and after.roster.follows_overturn(later, confirmation, reviewer)
+          }
+        } else {
+          after.roster.follows_overturn(between, approval, reviewer)
+        }
     }
     else => false
   }

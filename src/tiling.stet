@@ -210,7 +210,7 @@ pub fn Tiling.reopen(edit self, reviewer: Volunteer) {
 }
 
 pub spec fn is_mapped_from(now: Square, was: Square, mapper: Volunteer, new_piece: Piece) -> Bool {
-  now.status == :mapped(mapper) and every each: Volunteer {
+  now.status == :mapped(mapper) and now.confirmation is none and every each: Volunteer {
     is_new = each == mapper and not was.has_mapper(each)
     now.piece_of(each) == if is_new { new_piece } else { was.piece_of(each) }
   }
