@@ -23,7 +23,7 @@ pub table stage_of(status: Status) -> Stage {
 
 claim every status: Status { (stage_of(status) is :trusted) == (status is :approved(_)) }
 
-fn is_at(square: Square, stage: Stage) -> Bool {
+pub fn is_at(square: Square, stage: Stage) -> Bool {
   claim if stage is :trusted { result == (square.status is :approved(_)) }
   claim if stage is :confirmed { result == (square.confirmation is not none) }
 
