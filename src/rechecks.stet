@@ -1,7 +1,7 @@
 // Which trusted squares still need a second look, in the course of one deal.
 import ./grid { SquareId }
-import ./project { Project }
-import ./tally { Tally }
+import ./project { Project, is_listed }
+import ./tally { Tally, approved_area, is_fine_enough, needs_more }
 import ./volunteer { Volunteer }
 
 pub type Rechecks {
@@ -10,8 +10,15 @@ pub type Rechecks {
   waiting: List<SquareId?>,
   tally: Tally,  // This counts the squares that were dealt as confirmed.
 }
+  claim every later in 0..@waiting.size {
+    every earlier in 0..later {
+      @waiting[earlier] is none or @waiting[earlier] != @waiting[later]
+    }
+  }
 
 pub fn Rechecks.new(project: Project) -> Rechecks {
+  claim result.are_wanted(project)
+
   // Nobody is due, so there's no need to look at the squares.
   if project.roster.rules.recheck_percent == 0 {
     return Rechecks { waiting: [], tally: Tally.empty() }
@@ -19,7 +26,18 @@ pub fn Rechecks.new(project: Project) -> Rechecks {
 
   tally = Tally.new(project)
   var waiting = List<SquareId?>()
-  for (id, square) in project.squares() {
+  squares = project.squares()
+  for at, (id, square) in squares {
+    invariant every entry in waiting {
+      if entry is some(listed) {
+        is_listed(squares[..at], listed) and has_due_approver(project, listed)
+      }
+    }
+
+    invariant every later in 0..waiting.size {
+      every earlier in 0..later { waiting[earlier] != waiting[later] }
+    }
+
     :approved(approval) = square.status else continue
     if square.confirmation is none and tally.is_due(project.roster, approval.reviewer) {
       waiting.push(id)
@@ -37,11 +55,35 @@ pub fn Rechecks.deal_to(
   volunteer: Volunteer,
   count: Size,
 ) -> List<SquareId> {
+  claim result.size <= count
+  claim every id in result { project.refusal(:confirmed(id, volunteer)) is none }
+
+  // Each square was waiting, and now never will be again.
+  claim every id in result { (old self).has(id) and not @has(id) }
+  claim every id: SquareId {
+    if @has(id) { (old self).has(id) }
+  }
+
+  claim every later in 0..result.size {
+    every earlier in 0..later { result[earlier] != result[later] }
+  }
+
   if count == 0 or not project.roster.is_qualified(volunteer) { return [] }
 
   var dealt = List<SquareId>()
   var nearest = Heap.of(@distances(project, volunteer), (a, b) => a < b)
   while dealt.size < count and nearest.pop((a, b) => a < b) is some((_, position)) {
+    invariant dealt.size <= count
+    invariant every id in dealt { project.refusal(:confirmed(id, volunteer)) is none }
+    invariant every id in dealt { (old self).has(id) and not @has(id) }
+    invariant every id: SquareId {
+      if @has(id) { (old self).has(id) }
+    }
+
+    invariant every later in 0..dealt.size {
+      every earlier in 0..later { dealt[earlier] != dealt[later] }
+    }
+
     id = @waiting[position] else panic("each position comes up once")
     some(:approved(approval)) = project.square(id)?.status else panic("a waiting square is trusted")
     if not @tally.is_due(project.roster, approval.reviewer) {
@@ -66,4 +108,26 @@ fn Rechecks.distances(self, project: Project, volunteer: Volunteer) -> List<(Int
   }
 
   found
+}
+
+// The rest are the terms that the claims use.
+
+pub spec fn Rechecks.has(self, id: SquareId) -> Bool { @waiting.has(id) }
+
+pub spec fn Rechecks.are_wanted(self, project: Project) -> Bool {
+  every id: SquareId {
+    if @has(id) { has_due_approver(project, id) }
+  }
+}
+
+// This is before anything is dealt. Any specks that are small enough give the same answer.
+pub spec fn has_due_approver(project: Project, id: SquareId) -> Bool {
+  opaque
+  some(:approved(approval)) = project.square(id)?.status else return false
+  any depth: Size {
+    confirmed = approved_area(project, approval.reviewer, :confirmed, depth)
+    trusted = approved_area(project, approval.reviewer, :trusted, depth)
+    is_fine_enough(project, depth)
+      and needs_more(project.roster, approval.reviewer, confirmed, trusted)
+  }
 }

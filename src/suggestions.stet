@@ -1,7 +1,7 @@
 // Which squares each volunteer should take next.
 import ./grid { SquareId }
 import ./project { Project, has_no_repeats, is_listed }
-import ./rechecks { Rechecks }
+import ./rechecks { Rechecks, has_due_approver }
 import ./square { Square }
 import ./volunteer { Volunteer }
 
@@ -54,6 +54,15 @@ pub fn suggest(project: Project, volunteers: [Volunteer], count: Size) -> List<P
   claim every at, plan in result { plan.volunteer == volunteers[at] }
   claim every plan in result { is_good_offer(project, plan.volunteer, plan.tasks, count) }
 
+  // No two people are sent to recheck the same square.
+  claim every later in 0..result.size {
+    every earlier in 0..later {
+      every task in result[earlier].tasks {
+        if task.job is :recheck { not result[later].tasks.has(task) }
+      }
+    }
+  }
+
   open = open_squares(project)
 
   // Rejected work is held for its own mapper, even if their turn comes later.
@@ -62,10 +71,20 @@ pub fn suggest(project: Project, volunteers: [Volunteer], count: Size) -> List<P
   })
 
   var rechecks = Rechecks.new(project)
-  volunteers.map(volunteer => {
+  var plans = List<Plan>()
+  for at, volunteer in volunteers {
+    invariant plans.size == at and rechecks.are_wanted(project)
+    invariant every plan in plans {
+      every task in plan.tasks {
+        if task.job is :recheck { not rechecks.has(task.square) }
+      }
+    }
+
     tasks = deal_to(project, volunteer, open, edit times_offered, edit rechecks, count)
-    Plan { volunteer, tasks }
-  })
+    plans.push(Plan { volunteer, tasks })
+  }
+
+  plans
 }
 
 fn open_squares(project: Project) -> List<(SquareId, read Square)> {
@@ -82,8 +101,17 @@ fn deal_to(
   edit rechecks: Rechecks,
   count: Size,
 ) -> List<Task> {
-  proved require are_open_squares(project, open)
+  proved require are_open_squares(project, open) and rechecks.are_wanted(project)
   claim is_good_offer(project, volunteer, result, count)
+  claim every id: SquareId {
+    if rechecks.has(id) { (old rechecks).has(id) }
+  }
+
+  claim every task in result {
+    if task.job is :recheck {
+      (old rechecks).has(task.square) and not rechecks.has(task.square)
+    }
+  }
 
   var chosen = best(fits(project, volunteer, open, times_offered), count)
   ahead = chosen.count(((fit, _)) => is_before_rechecks(fit))
@@ -92,6 +120,14 @@ fn deal_to(
 
   for (fit, _) in chosen { times_offered[fit.position] += 1 }
   tasks = chosen.map(((fit, job)) => Task { job, square: open[fit.position].0 })
+  prove every task: Task {
+    if tasks.size + second_looks.size < count
+        and task.job is not :recheck
+        and is_useful(project, volunteer, task) {
+      tasks.has(task)
+    }
+  }
+
   tasks[..ahead] + second_looks.map(square => Task { job: :recheck, square }) + tasks[ahead..]
 }
 
@@ -152,12 +188,13 @@ fn fits(
   claim are_distinct(result)
   claim every each in result {
     0 <= each.0.position < open.size
+      and each.1 is not :recheck
       and is_useful(project, volunteer, Task { job: each.1, square: open[each.0.position].0 })
   }
 
   claim every position, entry in open {
     every job: Job {
-      if is_useful(project, volunteer, Task { job, square: entry.0 }) {
+      if job is not :recheck and is_useful(project, volunteer, Task { job, square: entry.0 }) {
         any each in result { each.0.position == position and each.1 == job }
       }
     }
@@ -188,6 +225,7 @@ fn fits(
 // The rest are the terms that the claims use.
 
 // Every task is useful, none comes twice, and there are `count` of them unless that's all there is.
+// Only rechecks may be left out, since a deal uses those up.
 spec fn is_good_offer(project: Project, volunteer: Volunteer, tasks: [Task], count: Int) -> Bool {
   tasks.size <= count
     and every task in tasks { is_useful(project, volunteer, task) }
@@ -195,12 +233,14 @@ spec fn is_good_offer(project: Project, volunteer: Volunteer, tasks: [Task], cou
       every earlier in 0..later { tasks[earlier].square != tasks[later].square }
     }
     and every task: Task {
-      if tasks.size < count and is_useful(project, volunteer, task) { tasks.has(task) }
+      if tasks.size < count and task.job is not :recheck and is_useful(project, volunteer, task) {
+        tasks.has(task)
+      }
     }
 }
 
 // The square needs this job done, and the project would accept it from this volunteer. For a
-// review, it would accept either verdict.
+// review or a recheck, it would accept either verdict.
 spec fn is_useful(project: Project, volunteer: Volunteer, task: Task) -> Bool {
   square = project.square(task.square) else return false
   can_map = project.refusal(:mapped(task.square, volunteer)) is none
@@ -210,7 +250,8 @@ spec fn is_useful(project: Project, volunteer: Volunteer, task: Task) -> Bool {
     :fix => can_map and square.status is :rejected(_)
     :review => project.refusal(:approved(task.square, volunteer)) is none
       and project.refusal(:rejected(task.square, volunteer)) is none
-    :recheck => project.refusal(:confirmed(task.square, volunteer)) is none
+    :recheck => has_due_approver(project, task.square)
+      and project.refusal(:confirmed(task.square, volunteer)) is none
       and project.refusal(:rejected(task.square, volunteer)) is none
   }
 }
