@@ -571,20 +571,40 @@ fn Project.reject(edit self, id: SquareId, reviewer: Volunteer) {
   claim @has_same_imagery(old self)
 
   before = @square(id) else panic("a square that's under review is current")
-  mapper = before.author() else panic("a square that's under review has an author")
   status = before.status
   confirmation = before.confirmation
-  @cells[id.cell].change(id.quarters, square => square.reject())
-  @roster.add_rejection(mapper)
+  @send_back(id)
   @last_worked[reviewer] = id.cell
 
   if status is :approved(approval) { @overturn(approval, reviewer) }
   if confirmation is some(approval) { @overturn(approval, reviewer) }
 }
 
+fn Project.send_back(edit self, id: SquareId) {
+  claim (old self).square(id) is some(was)
+    and was.author() is some(author)
+    and @square(id) is some(now)
+    and now.status == :rejected(author)
+    and now.mappers == was.mappers
+    and @roster.follows_rejection((old self).roster, author)
+  claim every other: SquareId { other == id or @square(other) == (old self).square(other) }
+  claim every each: Volunteer { @roster.demotions(each) == (old self).roster.demotions(each) }
+  claim @has_same_imagery(old self)
+
+  mapper = @square(id)?.author() else panic("a square that's under review has an author")
+  @cells[id.cell].change(id.quarters, square => square.reject())
+  @roster.add_rejection(mapper)
+}
+
 fn Project.overturn(edit self, approval: Approval, challenger: Volunteer) {
   spec is_demotion = (old self).roster.would_demote(approval, challenger)
   claim @roster.follows_overturn((old self).roster, approval, challenger)
+  claim @has_same_imagery(old self)
+  claim carries_out_demotions(old self, self)
+  claim every volunteer: Volunteer {
+    if @roster.is_qualified(volunteer) { (old self).roster.is_qualified(volunteer) }
+  }
+
   claim every id: SquareId {
     @square(id) == (old self).square(id)
       .map(was => if is_demotion { was.reopened(approval.reviewer) } else { was })
