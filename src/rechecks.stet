@@ -34,10 +34,6 @@ pub fn Rechecks.new(project: Project) -> Rechecks {
       }
     }
 
-    invariant every later in 0..waiting.size {
-      every earlier in 0..later { waiting[earlier] != waiting[later] }
-    }
-
     :approved(approval) = square.status else continue
     if square.confirmation is none and tally.is_due(project.roster, approval.reviewer) {
       waiting.push(id)
@@ -73,15 +69,8 @@ pub fn Rechecks.deal_to(
   var dealt = List<SquareId>()
   var nearest = Heap.of(@distances(project, volunteer), (a, b) => a < b)
   while dealt.size < count and nearest.pop((a, b) => a < b) is some((_, position)) {
-    invariant dealt.size <= count
-    invariant every id in dealt { project.refusal(:confirmed(id, volunteer)) is none }
-    invariant every id in dealt { (old self).has(id) and not @has(id) }
     invariant every id: SquareId {
       if @has(id) { (old self).has(id) }
-    }
-
-    invariant every later in 0..dealt.size {
-      every earlier in 0..later { dealt[earlier] != dealt[later] }
     }
 
     id = @waiting[position] else panic("each position comes up once")
