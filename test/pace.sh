@@ -6,7 +6,7 @@ set -e
 # Takes the area and a count of outdated squares, and reads the log from standard input.
 expect_outdated() {
   cat > setup.json <<END
-{"area": ["$1"], "imagery_taken": "2023-02-07T10:00:00Z", "first_reviewers": ["rex"],
+{"area": ["$1"], "imagery_taken": "2023-02-07T10:00:00Z", "first_reviewers": ["rex", "sue"],
  "rules": {"approvals_to_promote": 5, "overturns_to_demote": 20}}
 END
   timeout 60 "$PROGRAM" squares setup.json - > out 2> err || { echo "$1: exit code $?"; exit 1; }
@@ -26,6 +26,7 @@ test ! -s err
 awk 'BEGIN {
   for (row = 1; row <= 125000; row++) {
     print "mapped A" row " by ann\napproved A" row " by rex\nrejected A" row " by rex"
+    print "mapped C" row " by ann\napproved C" row " by rex\nconfirmed C" row " by sue"
     print "split B" row "\nimagery A" row " taken 2023-02-21T09:00:00Z"
     print "imagery E" row ":F" row " taken 2023-02-21T09:00:00Z\nmapped A" row ".nw by ann"
   }
@@ -40,6 +41,7 @@ awk 'function visit(name, splits) {
   visit(name ".sw", splits + 1); visit(name ".se", splits + 1)
   if (splits < 8) return
   print "mapped " name " by ann\napproved " name ".nw by rex\nrejected " name ".ne by rex"
+  print "confirmed " name ".nw by sue"
   print "imagery " name ".se.se taken 2023-02-21T09:00:00Z"
   print "imagery " name ".sw taken 2023-02-21T09:00:00Z"
   print "imagery " name " taken 2023-02-21T09:00:00Z"
