@@ -43,10 +43,16 @@ The report is still printed if only refusals were lost.
 | `rules.max_rejected_percent` | and their rejections are at most this share of those pieces and the rejections together (100 by default) |
 | `rules.overturns_to_demote` | A reviewer is demoted once this many of their approvals are overturned, |
 | `rules.max_overturned_percent` | if that's more than this share of the approvals that they gave (0 by default) |
+| `rules.recheck_percent` | An approver's squares are dealt for a recheck while less than this share of their trusted area is confirmed, or while they have any overturn. With 0, the default, none are |
 
 A piece of work is the ground that a volunteer maps for the first time in one line. Splitting it or
 mapping it again makes no more pieces. The report's `approved` counts those that hold an approval's
 credit.
+
+A second reviewer who agrees with an approval confirms the square, and one who disagrees rejects it.
+A confirmation counts as an approval that they gave, so it can be overturned too. The report's
+`confirmed` row is a part of `trusted`, and its `confirmed` column is the confirmed share of the
+trusted area that each volunteer approved. NOTES.md has the rules in full.
 
 **The log** has one event on each line, oldest first, and `-` reads it from standard input. Lines
 end in LF or CR LF. A square's quarters are nw, ne, sw and se. Imagery covers a square, or a block
@@ -56,7 +62,8 @@ on neither, as in `Team#2`.
     mapped B2 by Ann Lee
     split B2
     approved B2.nw by Rex
-    rejected B2.nw by Sue    # This overturns Rex's approval.
+    confirmed B2.nw by Uma
+    rejected B2.nw by Sue    # This overturns Rex's approval and Uma's confirmation.
     imagery A1:C2 taken 2023-02-21T09:00:00Z
 
 ## Using the library
@@ -88,6 +95,10 @@ The library reads no clock. `Project.new` takes the present time, and a caller t
 gives it again by `state.set_present(Clock.now())`. Imagery that's dated later is refused, in the
 setup by a `BadSetup`, and in an event by a `Refusal`. An area over the limit is a `BadSetup` too.
 
+A second look is the event `:confirmed(id, reviewer)`, which sets the square's `confirmation`, and
+`suggest` deals the job `:recheck`. `coverage.share(state, :confirmed)` gives the confirmed part of
+`:trusted`. `tally.Tally.new(state)` has each approver's `confirmed_share`, and whether one `is_due`.
+
 ## What's proved
 These hold for every setup and every sequence of events. The proofs cover the library, from the
 events that it's given to the values that it returns, and not the reading or the printing. They're
@@ -113,6 +124,18 @@ about `apply`. That `replay`, which the command uses, hands it every event is on
   demoted. In a split, all four quarters keep it.
 - A refused event changes nothing.
 
+**Confirmations**
+- A confirmed square is trusted, and its approver and confirmer are two different people, neither of
+  whom mapped it.
+- A trusted square that isn't confirmed yet can be confirmed by any qualified reviewer who isn't
+  barred and didn't give its approval, and by nobody else. The only other way to a confirmation is
+  to inherit it in a split, as all four quarters do.
+- A confirmation never outlasts its approval or passes to another one, so it ends with new mapping
+  or newer imagery. Otherwise it ends exactly when its own reviewer is demoted, and the square stays
+  trusted.
+- It counts as an approval that its reviewer gave, and changes nobody else's counts. Rejecting the
+  square is one rejection for the mapper, and overturns the approval and then the confirmation.
+
 **Standing**
 - At the start, just the first reviewers are qualified. After that, someone is qualified exactly if
   they're a first reviewer who has never been demoted, or their counts meet the promotion rules.
@@ -122,32 +145,35 @@ about `apply`. That `replay`, which the command uses, hands it every event is on
 - A volunteer's `approved` is the number of their pieces that hold a credit, and is never more than
   the number of their pieces.
 - A reviewer is demoted exactly when an overturn takes them to the coordinator's limits. That leaves
-  them with no standing and no approvals, and takes back the credit that they gave.
+  them with no standing, approvals or confirmations, and takes back the credit that they gave.
 - Nobody gains standing unless another qualified reviewer approves their mapping, and nobody is
-  demoted unless another qualified reviewer rejects a square that they approved.
+  demoted unless another qualified reviewer rejects a square that they approved or confirmed.
 
 **Coverage**
 - The trusted figure is the exact share of the area whose approvals stand, rounded down, at any
   depth of splitting. It's 100% if every square is approved, and less otherwise. Its count of
   squares is exact too.
-- The same holds for the other four rows. Which of those an unapproved square belongs in is only
-  tested.
+- The same holds for the confirmed figure, and for the other four rows. Which of those four an
+  unapproved square belongs in is only tested.
+- An approver's confirmed share is that of the exact areas, rounded down, at any depth of splitting.
 
 **Suggestions**
 - Each suggested job is one that its square needs, and that the project would accept from that
-  volunteer as it stands now. For a review, it would accept either verdict.
-- Everyone gets as many different squares as were asked for, or else all that they could work on.
-  Which squares come first, and sharing them out, is only tested.
+  volunteer as it stands now. For a review or a recheck, it would accept either verdict.
+- A square is dealt for a recheck only if its approver was due when the deal began, and to just one
+  person. That rechecks are dealt while they're needed, and stop at the percent, is only tested.
+- Everyone gets as many different squares as were asked for, or else all that they could work on,
+  apart from rechecks. Which squares come first, and sharing them out, is only tested.
 
 ## What's checked at run time
 The proofs are about calls that return, and don't rule out a panic.
 
 ## What's only tested
 A slow, separate model follows 100 fixed random logs, and more from generated seeds. After every
-step, it's compared on what was refused, each square's status, who may review, and the suggestions
-in their order. After every tenth, it's compared on the tables that `report` and `squares` print.
-Ten of the logs also go through the whole command as text. A second model keeps a date for each of a
-cell's 64 specks, and is compared on which approvals a picture ends.
+step, it's compared on what was refused, each square's status and confirmer, who may review, and the
+suggestions in their order. After every tenth, it's compared on the tables that `report` and
+`squares` print. Ten of the logs also go through the whole command as text. A second model keeps a
+date for each of a cell's 64 specks, and is compared on which approvals a picture ends.
 
 Each character that Unicode defines is tried at the end of a name, to see that a change of case or
 of normal form makes no second volunteer. Invisible characters are tried in other places too. Letters
@@ -155,8 +181,10 @@ of different alphabets that look alike are still different (see NOTES.md). Readi
 reasons for refusals and the exit codes have their own tests.
 
 test/large.sh runs each command on 100,000 squares, 900 volunteers and 230,000 lines, where a report
-takes under 2 seconds and about 70 MB. It also reports on the largest area that's allowed.
+takes under 2 seconds and about 75 MB. It also reports on the largest area that's allowed.
 Suggestions take time in proportion to volunteers times open squares, so a report on a million cells
 with those volunteers took 26 seconds and 430 MB.
+test/rechecks.sh deals rechecks of 100,000 trusted squares to 900 reviewers, where a report takes
+about a second and 90 MB. That time grows with reviewers times the squares that are due.
 test/pace.sh checks that a line of the log takes time just for the ground that it names. The
 exception is a demotion, which searches every square.
