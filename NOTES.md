@@ -1,8 +1,17 @@
 # Notes
 
+## Open questions
+- **Should a reset let a square's earlier mappers approve it?** A reset square is to be "treated
+  like a square that nobody has worked on", but SPEC.md and rules 1 and 12 say that nobody approves
+  or confirms a square that they mapped. Those rules are kept, since a reset has no name on it, and
+  reverted tracing can come back. The cost is that someone who logged B2 by mistake can never
+  approve or confirm B2.
+- **Should mapping one's own square again after a reset be a new piece of work?** It isn't, by
+  rule 10. Otherwise one square, reset and mapped a few times, could promote its mapper.
+
 ## Rules that must always hold
 1. Nobody approves a square that they mapped, or a part of one that they mapped, however many
-   splits, rejections or new pictures came between.
+   splits, rejections, resets or new pictures came between.
 2. The current squares cover the project area exactly once: no gap, no overlap, nothing outside.
 3. An approval counts only if its reviewer was qualified when they gave it.
 4. An approval stops counting as soon as newer imagery covers any of its square, and not for imagery
@@ -13,12 +22,14 @@
 8. The trusted figure counts just the squares whose approvals stand, and is never rounded up.
 9. Nobody is promoted or demoted except by another qualified reviewer's verdict.
 10. Nobody's `approved` is more than the number of their pieces of work, however their squares are
-    split or mapped again.
+    split, reset or mapped again.
 11. The library never accepts imagery that's dated later than the present time that it was given.
 12. Every confirmed square has the word of two different people, neither of whom mapped it. Each was
     qualified when they gave it and hasn't been demoted since, and both judged its present tracing
     on its present imagery.
 13. Nobody is dealt a recheck that they couldn't both confirm and reject.
+14. A reset square isn't trusted again until it has been mapped and approved anew.
+15. A reset changes no other square, and nobody's standing, `approved`, `rejected` or `overturned`.
 
 ## Other rules
 **Squares**
@@ -26,11 +37,21 @@
   confirmation and mappers, so a split never changes coverage.
 - Mapping is accepted in any state. It sends even an approved square for review again, and the
   latest mapper gets the verdict.
-- Mapping a square that has been split maps all of its parts. Reviewing, confirming or splitting it
-  is refused.
+- Mapping a square that has been split maps all of its parts. Reviewing, confirming, splitting or
+  resetting it is refused.
 - Work on a quarter that no split has made yet is refused. A refused mapping bars nobody.
 - A mapper can't reject their own square either. Newer imagery doesn't lift either bar.
 - A rejected or outdated square has to be mapped again before it's reviewed. A reopened one doesn't.
+
+**Resets**
+- Any current square can be reset. It's unmapped again, with no approval or confirmation, and is
+  dealt as `map` and held for nobody. Resetting an unmapped square changes nothing.
+- It keeps its imagery dates, and newer imagery leaves it unmapped.
+- A reset is neither a rejection nor an overturn, and changes nobody's last square. Earlier credit
+  and rejections stay. That credit can still be lost, as by its reviewer's demotion.
+- `mapped by` lists just those who have mapped the square since its last reset. Someone who mapped
+  it only before then may reject the new tracing. They can't approve or confirm it, so they aren't
+  dealt its review or its recheck.
 
 **Imagery**
 - An approval's time is its place in the log. Work is taken to be done on the newest imagery that
@@ -53,8 +74,9 @@
 - The coordinator names the first reviewers, who keep their standing until they're demoted. Others
   lose it whenever their mapping falls short of the promotion rules, which reopens nothing.
 - The ground that a volunteer maps for the first time, in one accepted line, is one piece of their
-  work. It stays that piece through splits, rejections, newer imagery, new mapping and a demotion.
-  A line makes a piece of just the ground that's new to its mapper, and none if there isn't any.
+  work. It stays that piece through splits, rejections, resets, newer imagery, new mapping and a
+  demotion. A line makes a piece of just the ground that's new to its mapper, and none if there
+  isn't any.
 - An approval gives the mapper a credit in the piece that has that square. Their `approved` is the
   number of their pieces with at least one credit, and both promotion rules use it.
 - Each rejection counts once for the mapper, whatever the square's size or piece. Rejecting an
