@@ -37,7 +37,7 @@ test "what follows a # is plainly a comment or plainly the name, or else the lin
 fn who_worked(line: Str) -> Volunteer? {
   match try read_event(line) {
     :mapped(_, who) | :approved(_, who) | :confirmed(_, who) | :rejected(_, who) => who
-    :split(_) | :imagery(_, _) => none
+    :split(_) | :reset(_) | :imagery(_, _) => none
   }
 }
 

@@ -28,6 +28,7 @@ pub table BadSetup | message: Str {
 pub type Event =
   | mapped(SquareId, Volunteer)
   | split(SquareId)
+  | reset(SquareId)
   | approved(SquareId, Volunteer)
   | confirmed(SquareId, Volunteer)
   | rejected(SquareId, Volunteer)
@@ -209,7 +210,7 @@ pub fn Project.refusal(self, event: Event) -> Refusal? {
     } else {
       none
     }
-    :split(id) => @why_not_current(id)
+    :split(id) | :reset(id) => @why_not_current(id)
     :approved(id, reviewer) => @review_refusal(id, reviewer)
       else if @square(id)?.status is some(:approved(_)) { :already_approved } else { none }
     :confirmed(id, reviewer) =>
@@ -465,6 +466,7 @@ pub fn Project.apply(edit self, event: Event) {
         if @square(other) is some(now) { before.square(other) == now or before.square(id) == now }
       }
     }
+    :reset(id) => @cells[id.cell].change(id.quarters, square => square.reset())
     :approved(id, reviewer) => @approve(id, reviewer)
     :confirmed(id, reviewer) => @confirm(id, reviewer)
     :rejected(id, reviewer) => @reject(id, reviewer)
@@ -789,11 +791,11 @@ spec fn Project.follows_cover(
 // Whether the square has work that's trusted, or that an approval could make trusted.
 spec fn is_traced(square: Square) -> Bool { square.status is :mapped(_) | :approved(_) }
 
-// Whether the event maps this square again, splits it, rejects it or outdates it.
+// Whether the event maps this square again, splits it, resets it, rejects it or outdates it.
 spec fn ends_work(before: Project, event: Event, id: SquareId) -> Bool {
   match event {
     :mapped(ground, _) => is_within(id, ground)
-    :split(named) | :rejected(named, _) => named == id
+    :split(named) | :reset(named) | :rejected(named, _) => named == id
     :approved(_, _) | :confirmed(_, _) => false
     :imagery(region, taken) => before.is_newer(region, taken, id)
   }
@@ -890,8 +892,10 @@ spec fn keeps_score(before: Project, event: Event, after: Project) -> Bool {
     :approved(id, reviewer) => scores_approval(before, id, reviewer, after)
     :confirmed(id, reviewer) => scores_confirmation(before, id, reviewer, after)
     :rejected(id, reviewer) => scores_rejection(before, id, reviewer, after)
-    :mapped(_, _) | :split(_) | :imagery(_, _) => after.roster.has_same_records(before.roster)
-      and after.approvals_given == before.approvals_given
+    :mapped(_, _) | :split(_) | :reset(_) | :imagery(_, _) => {
+      after.roster.has_same_records(before.roster)
+        and after.approvals_given == before.approvals_given
+    }
   }
 }
 

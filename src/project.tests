@@ -36,6 +36,10 @@ fn Project.splits(edit self, squares: Str) {
   for square in squares.words() { @apply(:split(square_id(square))) }
 }
 
+fn Project.resets(edit self, squares: Str) {
+  for square in squares.words() { @apply(:reset(square_id(square))) }
+}
+
 fn Project.trusted(self) -> Text {
   @squares()
     .filter_map(((id, square)) => if square.status is :approved(_) { "{id}" } else { none })
@@ -337,4 +341,75 @@ test "each of the two is overturned once, and never by the person who gave it" {
   project.rejects(challenger, "A1.nw A1.ne A1.sw")
   expect project.overturned("rex") == of_rex and project.overturned("sue") == of_sue
   expect project.confirmed() == "A1.se"
+}
+
+test "a square can be reset in any state, and nothing else changes" {
+  var project = ready_to_confirm()
+  project.confirms("sue", "A1")
+  project.apply(:imagery(:square(square_id("C1")), day(6)))
+  project.rejects("sue", "A2")
+  id = square_id(each("A1", "B1", "C1", "D1", "A2"))
+  before = copy project
+  project.apply(:reset(id))
+  expect project.square(id)?.status == :unmapped and project.square(id)?.confirmation is none
+  expect project.imagery_of(id) == before.imagery_of(id)
+  expect project.roster == before.roster and project.last_worked == before.last_worked
+  expect before.squares().all(((other, was)) => other == id or project.square(other) == was)
+}
+
+test "resetting an unmapped square changes nothing" {
+  var project = new_project()
+  project.maps("ann", "A1")
+  project.resets("A1")
+  before = copy project
+  project.resets("A1 B1")
+  expect project == before
+}
+
+test "only a current square can be reset, and the other quarters are left alone" {
+  var project = ready_to_confirm()
+  project.splits("A1")
+  expect project.resets("B2") fails :outside_area
+  expect project.resets("A1") fails :already_split
+  expect project.resets("B1.nw") fails :no_such_square
+  project.resets("A1.ne")
+  expect project.trusted() == "A1.nw A1.sw A1.se B1 C1"
+}
+
+test "a reset square stays unmapped until it's mapped, and then needs a new approval" {
+  var project = ready_to_confirm()
+  project.confirms("sue", "A1")
+  project.resets("A1")
+  project.apply(:imagery(:square(square_id("A1")), day(6)))
+  project.rejects("uma", "B1 C1")  // This demotes Rex, whose approval it had.
+  expect project.square(square_id("A1"))?.status == :unmapped
+  expect project.approves("sue", "A1") fails :nothing_to_judge
+
+  project.maps("ann", "A1")
+  expect project.trusted() == ""
+  project.approves("uma", "A1")
+  expect project.trusted() == "A1" and project.confirmed() == ""
+}
+
+test "a reset doesn't let a mapper approve or confirm any part of their square" {
+  var project = new_project()
+  project.maps("rex", "A1")
+  project.resets("A1")
+  project.splits("A1")
+  project.maps(each("ann", "rex"), "A1.nw")
+  expect project.approves("rex", "A1.nw") fails :own_work
+  project.approves("sue", "A1.nw")
+  expect project.confirms("rex", "A1.nw") fails :own_work
+}
+
+test "resetting one square and mapping it again promotes nobody" {
+  var project = new_project()
+  for _ in 0..3 {
+    project.maps("ann", "A1")
+    project.approves("rex", "A1")
+    project.resets("A1")
+  }
+
+  expect project.roster.records[person("ann")].credits.approved_pieces() == 1
+  expect project.pieces_of(person("ann")) == 1 and not project.roster.is_qualified(person("ann"))
 }

@@ -1,4 +1,4 @@
-// The life of one square: mapped, reviewed, confirmed, reopened, and outdated by newer imagery.
+// The life of one square: mapped, reviewed, confirmed, reopened, reset, and outdated by imagery.
 import ./volunteer { Volunteer }
 
 // The ground that a volunteer maps for the first time in one line is one piece of their work. Each
@@ -108,6 +108,13 @@ pub fn Square.reopen(edit self, reviewer: Volunteer) {
 
 pub fn Square.outdate(edit self) {
   if @status is not :unmapped { @status = :outdated }
+  @confirmation = none
+}
+
+// The tracing isn't on the map after all. Its mappers are kept, so that a reset can't let them
+// approve this ground or earn a second piece from it.
+pub fn Square.reset(edit self) {
+  @status = :unmapped
   @confirmation = none
 }
 
