@@ -9,9 +9,10 @@ import ./volunteer { Volunteer, plain_spelling }
 pub table Mistake | message: Str {
   not_utf8        | "the line isn't UTF-8"
   stray_break     | "there's a line break that isn't LF or CR LF"
-  unknown_event   | "expected mapped, split, approved, confirmed, rejected or imagery"
+  unknown_event   | "expected mapped, split, reset, approved, confirmed, rejected or imagery"
   bad_work        | "expected a square and who worked on it, as in: mapped B3 by ann"
   bad_split       | "expected one square, as in: split B3"
+  bad_reset       | "expected one square, as in: reset B3"
   bad_imagery     | "expected a square or a block and a time, as in: imagery A1:C4 taken 2023-02-21T09:00:00Z"
   bad_place       | "expected a place such as B3 or B3.nw.se"
   bad_name        | "the name is blank or has a control character"
@@ -43,12 +44,14 @@ pub fn read_event(line: [u8]) -> Event? {
     ["rejected", place, "by", _, ..] =>
       :rejected(read_square(place), read_name(words[3..], comment))
     ["split", place] => :split(read_square(place))
+    ["reset", place] => :reset(read_square(place))
     ["imagery", place, "taken", when] => :imagery(
       Region.read(place) else fail Mistake.bad_place,
       time.parse(when) else fail Mistake.bad_time,
     )
     ["mapped" | "approved" | "confirmed" | "rejected", ..] => fail Mistake.bad_work
     ["split", ..] => fail Mistake.bad_split
+    ["reset", ..] => fail Mistake.bad_reset
     ["imagery", ..] => fail Mistake.bad_imagery
     else => fail Mistake.unknown_event
   }

@@ -7,6 +7,7 @@ expect read_event("confirmed B2 by Sue") == :confirmed(square_id("B2"), person("
 expect read_event("\trejected B3 by rex#2") == :rejected(square_id("B3"), person("rex#2"))
 expect read_event("split B3 #dense") == :split(square_id("B3"))
 expect read_event("split B3") == :split(square_id("B3"))
+expect read_event("reset b3.NW # reverted") == :reset(square_id("B3.nw"))
 
 expect read_event("imagery A1:C4 taken 1970-01-03T02:00:00+02:00")
   == :imagery(:block(block("A1:C4")), day(2))
@@ -48,6 +49,7 @@ const lines: List<Text> = [
   "mapped B3 by ann",
   "approved B3 by rex # ok",
   "split B3 # dense",
+  "reset B3",
   "imagery B3 taken 2023-02-21T09:00:00Z",
 ]
 
@@ -67,6 +69,8 @@ test "each mistake in a line is named" {
     each("mapped B3 ann", "approved B3 by", "confirmed B3", "rejected B3 by # who?")
   ) fails :bad_work
   expect read_event(each("split", "split B3 B4")) fails :bad_split
+  expect read_event(each("reset", "reset B3 B4", "reset B3 by sue")) fails :bad_reset
+  expect read_event("reset A1:B2") fails :bad_place
   expect read_event("imagery B3") fails :bad_imagery
   expect read_event(
     each("mapped A1:B2 by ann", "imagery 3B taken 2023-02-21T09:00:00Z")

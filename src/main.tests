@@ -616,3 +616,210 @@ test "a recheck goes only to someone who could confirm it" with scenarios {
     expect run_command("report setup - -n 2", input) == CommandResult { stdout }
   })
 }
+
+test "a reset square is dealt as one to map, and needs no review" with scenarios {
+  input = """
+    mapped A1 by Ann
+    reset A1
+    mapped B2 by Ann
+    """
+  stdout = """
+    status             area  squares
+    trusted           0.00%        0
+      confirmed       0.00%        0
+    awaiting review  25.00%        1
+    rejected          0.00%        0
+    outdated          0.00%        0
+    unmapped         75.00%        3
+
+    volunteer  standing  approved  rejected  overturned  demoted  confirmed  next
+    ann        mapper           0         0      0 of 0        0          -  map A1
+    rex        reviewer         0         0      0 of 0        0          -  review B2
+    sue        reviewer         0         0      0 of 0        0          -  map B1
+
+    """
+  rules = Rules { approvals_to_promote: 2, overturns_to_demote: 1 }
+  with_project("A1:B2", "Rex Sue", rules, () => {
+    expect run_command("report setup - -n 1", input) == CommandResult { stdout }
+  })
+}
+
+test "a reset ends an approval and its confirmation, and costs nobody anything" with scenarios {
+  input = """
+    mapped A1 by Ann
+    approved A1 by Rex
+    confirmed A1 by Sue
+    reset A1
+    rejected A1 by Sue
+    """
+  stdout = """
+    status              area  squares
+    trusted            0.00%        0
+      confirmed        0.00%        0
+    awaiting review    0.00%        0
+    rejected           0.00%        0
+    outdated           0.00%        0
+    unmapped         100.00%        4
+
+    volunteer  standing  approved  rejected  overturned  demoted  confirmed  next
+    ann        reviewer         1         0      0 of 0        0          -  map A1
+    rex        reviewer         0         0      0 of 1        0          -  map B1
+    sue        reviewer         0         0      0 of 1        0          -  map A2
+
+    """
+  stderr = "line 5 refused: that square has to be mapped first\n"
+  rules = Rules { approvals_to_promote: 1, overturns_to_demote: 1 }
+  with_project("A1:B2", "Rex Sue", rules, () => {
+    expect run_command("report setup - -n 1", input) == CommandResult { stdout, stderr }
+  })
+}
+
+test "a rejection outlasts a reset, but the square isn't held for its mapper" with scenarios {
+  input = """
+    mapped B2 by Bo
+    rejected B2 by Sue
+    mapped A1 by Ann
+    mapped B1 by Bo
+    reset B2
+    """
+  stdout = """
+    status             area  squares
+    trusted           0.00%        0
+      confirmed       0.00%        0
+    awaiting review  50.00%        2
+    rejected          0.00%        0
+    outdated          0.00%        0
+    unmapped         50.00%        2
+
+    volunteer  standing  approved  rejected  overturned  demoted  confirmed  next
+    ann        mapper           0         0      0 of 0        0          -  map A2, map B2
+    bo         mapper           0         1      0 of 0        0          -  map A2, map B2
+    rex        reviewer         0         0      0 of 0        0          -  review A1, review B1
+    sue        reviewer         0         0      0 of 0        0          -  review A1, review B1
+
+    """
+  rules = Rules { approvals_to_promote: 2, overturns_to_demote: 1 }
+  with_project("A1:B2", "Rex Sue", rules, () => {
+    expect run_command("report setup - -n 2", input) == CommandResult { stdout }
+  })
+}
+
+test "one quarter is reset alone, and a square that isn't current is refused" with scenarios {
+  input = """
+    mapped A1 by Ann
+    approved A1 by Rex
+    confirmed A1 by Sue
+    split A1
+    reset A1.se
+    reset A1
+    reset B1.nw
+    reset C9
+    """
+  stdout = """
+    status             area  squares
+    trusted          18.75%        3
+      confirmed      18.75%        3
+    awaiting review   0.00%        0
+    rejected          0.00%        0
+    outdated          0.00%        0
+    unmapped         81.25%        4
+
+    volunteer  standing  approved  rejected  overturned  demoted  confirmed  next
+    ann        mapper           1         0      0 of 0        0          -  map A1.se
+    rex        reviewer         0         0      0 of 1        0    100.00%  map B1
+    sue        reviewer         0         0      0 of 1        0          -  map A2
+
+    """
+  stderr = """
+    line 6 refused: that square has been split
+    line 7 refused: no split has made that square
+    line 8 refused: that's outside the project area
+
+    """
+  rules = Rules { approvals_to_promote: 2, overturns_to_demote: 1 }
+  with_project("A1:B2", "Rex Sue", rules, () => {
+    expect run_command("report setup - -n 1", input) == CommandResult { stdout, stderr }
+  })
+}
+
+test "a reset square keeps the date of its imagery" with scenarios {
+  input = """
+    mapped A1 by Ann
+    approved A1 by Rex
+    imagery A1:B1 taken 2023-02-21T09:00:00Z
+    reset A1
+    reset B1
+    mapped A1 by Ann
+    approved A1 by Sue
+    imagery A1 taken 2023-02-14T09:00:00Z
+    """
+  stdout = """
+    square  status    imagery                   approved by  confirmed by  mapped by
+    A1      trusted   2023-02-21T09:00:00.000Z  sue          -             ann
+    B1      unmapped  2023-02-21T09:00:00.000Z  -            -             -
+    A2      unmapped  2023-02-07T10:00:00.000Z  -            -             -
+    B2      unmapped  2023-02-07T10:00:00.000Z  -            -             -
+
+    """
+  rules = Rules { approvals_to_promote: 2, overturns_to_demote: 1 }
+  with_project("A1:B2", "Rex Sue", rules, () => {
+    expect run_command("squares setup -", input) == CommandResult { stdout }
+  })
+}
+
+test "resetting a confirmed square can make its approver due" with scenarios {
+  input = """
+    mapped A1 by Ann
+    approved A1 by Rex
+    confirmed A1 by Sue
+    mapped B1 by Bo
+    approved B1 by Rex
+    reset A1
+    imagery A1 taken 2023-02-21T09:00:00Z
+    """
+  stdout = """
+    sue  recheck B1
+    bo   map A1
+
+    """
+  rules = Rules { approvals_to_promote: 2, overturns_to_demote: 1, recheck_percent: 50 }
+  with_project("A1:B2", "Rex Sue", rules, () => {
+    expect run_command("next setup - Sue Bo -n 1", input) == CommandResult { stdout }
+  })
+}
+
+test "a reset square's approver may confirm the new tracing" with scenarios {
+  input = """
+    mapped A1 by Ann
+    approved A1 by Rex
+    reset A1
+    mapped A1 by Bo
+    approved A1 by Sue
+    confirmed A1 by Rex
+    """
+  stdout = """
+    status             area  squares
+    trusted          25.00%        1
+      confirmed      25.00%        1
+    awaiting review   0.00%        0
+    rejected          0.00%        0
+    outdated          0.00%        0
+    unmapped         75.00%        3
+
+    volunteer  standing  approved  rejected  overturned  demoted  confirmed  next
+    ann        mapper           1         0      0 of 0        0          -  map B1
+    bo         mapper           1         0      0 of 0        0          -  map A2
+    rex        reviewer         0         0      0 of 2        0          -  map B2
+    sue        reviewer         0         0      0 of 1        0    100.00%  map B1
+
+    """
+  rules = Rules { approvals_to_promote: 2, overturns_to_demote: 1 }
+  with_project("A1:B2", "Rex Sue", rules, () => {
+    expect run_command("report setup - -n 1", input) == CommandResult { stdout }
+  })
+}
+
+test "a reset with a name stops the report" with scenarios {
+  stderr = "square-review: line 2: expected one square, as in: reset B3\n"
+  expect_report("mapped A1 by Ann\nreset A1 by Sue\n", CommandResult { exit_code: 1, stderr })
+}
