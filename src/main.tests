@@ -823,3 +823,25 @@ test "a reset with a name stops the report" with scenarios {
   stderr = "square-review: line 2: expected one square, as in: reset B3\n"
   expect_report("mapped A1 by Ann\nreset A1 by Sue\n", CommandResult { exit_code: 1, stderr })
 }
+
+test "the squares list just those who mapped them since their last reset" with scenarios {
+  input = """
+    mapped A1 by Ann
+    mapped A1 by Cy
+    mapped B1 by Ann
+    reset A1
+    reset B1
+    mapped A1 by Bo
+    mapped A1 by Ann
+    """
+  stdout = """
+    square  status           imagery                   approved by  confirmed by  mapped by
+    A1      awaiting review  2023-02-07T10:00:00.000Z  -            -             bo, ann
+    B1      unmapped         2023-02-07T10:00:00.000Z  -            -             -
+
+    """
+  rules = Rules { approvals_to_promote: 2, overturns_to_demote: 1 }
+  with_project("A1:B1", "Rex Sue", rules, () => {
+    expect run_command("squares setup -", input) == CommandResult { stdout }
+  })
+}

@@ -211,8 +211,7 @@ pub fn Project.refusal(self, event: Event) -> Refusal? {
       none
     }
     :split(id) | :reset(id) => @why_not_current(id)
-    :approved(id, reviewer) => @review_refusal(id, reviewer)
-      else if @square(id)?.status is some(:approved(_)) { :already_approved } else { none }
+    :approved(id, reviewer) => @review_refusal(id, reviewer) else @first_look_refusal(id, reviewer)
     :confirmed(id, reviewer) =>
       @review_refusal(id, reviewer) else @second_look_refusal(id, reviewer)
     :rejected(id, reviewer) => @review_refusal(id, reviewer)
@@ -230,19 +229,27 @@ fn Project.why_not_current(self, id: SquareId) -> Refusal? {
   if tiling.has_existed(id.quarters) { :already_split } else { :no_such_square }
 }
 
-// A mapper can't reject their own square either, since that could demote its reviewer.
+// A mapper can't reject their own square either, since that could demote its reviewer. A reset
+// lifts that bar, but not the one on approving or confirming it.
 fn Project.review_refusal(self, id: SquareId, reviewer: Volunteer) -> Refusal? {
   square = @square(id) else return @why_not_current(id)
-  if square.has_mapper(reviewer) { return :own_work }
+  if square.has_tracing_by(reviewer) { return :own_work }
   if not @roster.is_qualified(reviewer) { return :not_qualified }
   if square.author() is none { :nothing_to_judge } else { none }
+}
+
+fn Project.first_look_refusal(self, id: SquareId, reviewer: Volunteer) -> Refusal? {
+  square = @square(id) else return @why_not_current(id)
+  if square.status is :approved(_) { return :already_approved }
+  if square.has_mapper(reviewer) { :own_work } else { none }
 }
 
 fn Project.second_look_refusal(self, id: SquareId, reviewer: Volunteer) -> Refusal? {
   square = @square(id) else return @why_not_current(id)
   :approved(approval) = square.status else return :not_approved
   if approval.reviewer == reviewer { return :own_approval }
-  if square.confirmation is none { none } else { :already_confirmed }
+  if square.confirmation is not none { return :already_confirmed }
+  if square.has_mapper(reviewer) { :own_work } else { none }
 }
 
 fn Project.touches(self, region: Region) -> Bool {
@@ -324,13 +331,13 @@ pub fn Project.apply(edit self, event: Event) {
 
   claim if succeeds and event is :approved(id, reviewer) { @is_approved_by(id, reviewer) }
 
-  // The same people may reject it, and may still do so once it's approved.
+  // The same people may reject it, even once it's approved. So may those whose tracing was reset.
   claim if event is :rejected(id, reviewer) {
     succeeds
       == (before.square(id) is some(square)
         and is_traced(square)
         and before.roster.is_qualified(reviewer)
-        and not square.has_mapper(reviewer))
+        and not square.has_tracing_by(reviewer))
   }
 
   // There's no other way to an approval, apart from inheriting it in a split.

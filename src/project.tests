@@ -413,3 +413,14 @@ test "resetting one square and mapping it again promotes nobody" {
   expect project.roster.records[person("ann")].credits.approved_pieces() == 1
   expect project.pieces_of(person("ann")) == 1 and not project.roster.is_qualified(person("ann"))
 }
+
+test "someone whose tracing was reset may reject the new tracing, unless they map it again" {
+  var project = new_project()
+  project.maps("rex", "A1 B1")
+  project.resets("A1 B1")
+  expect project.rejects("rex", "A1") fails :nothing_to_judge
+  project.maps("rex", "B1")
+  project.maps("ann", "A1 B1")
+  project.rejects("rex", "A1")
+  expect project.rejects("rex", "B1") fails :own_work
+}

@@ -5,7 +5,11 @@ import ./volunteer { Volunteer }
 // volunteer's pieces are numbered from 0.
 pub type Piece = Int where it >= 0
 
-pub data Mapper { volunteer: Volunteer, piece: Piece }
+pub data Mapper {
+  volunteer: Volunteer,
+  piece: Piece,
+  is_on_map: Bool = true,  // A reset clears this, until they map the square again.
+}
 
 // The quarters of an approved square share its approval, and the number says that it's the same
 // one.
@@ -22,7 +26,7 @@ pub type Square {
   pub readonly status: Status,
 
   // Everyone who has ever mapped it, or a square that it was split from, and which piece of
-  // their work it's in. Newer imagery doesn't clear this, since their tracing is still on the map.
+  // their work it's in. Nothing clears this, so they can never approve it or earn a second piece.
   pub readonly mappers: List<Mapper>,
 
   // A second reviewer's approval of the same work, which has a number of its own and earns no
@@ -49,6 +53,11 @@ pub fn Square.has_mapper(self, volunteer: Volunteer) -> Bool {
   @mappers.any(mapper => mapper.volunteer == volunteer)
 }
 
+// Whether they've mapped it since it was last reset.
+pub fn Square.has_tracing_by(self, volunteer: Volunteer) -> Bool {
+  @mappers.any(mapper => mapper.volunteer == volunteer and mapper.is_on_map)
+}
+
 // Returns none if they never mapped it.
 pub fn Square.piece_of(self, volunteer: Volunteer) -> Piece? {
   @mappers.first_where(mapper => mapper.volunteer == volunteer)?.piece
@@ -57,8 +66,11 @@ pub fn Square.piece_of(self, volunteer: Volunteer) -> Piece? {
 // Mapping is a fact, so no status refuses it. If it did, the second of two people who traced a
 // square at once would be free to approve it. An approval doesn't cover tracing that came after it.
 pub fn Square.map(edit self, mapper: Volunteer, new_piece: Piece) {
-  if not @has_mapper(mapper) {
-    @mappers.push(Mapper { volunteer: mapper, piece: new_piece })
+  // Someone who comes back after a reset goes last, like a newcomer, but keeps their piece.
+  if not @has_tracing_by(mapper) {
+    piece = @piece_of(mapper) else new_piece
+    @mappers.retain(each => each.volunteer != mapper)
+    @mappers.push(Mapper { volunteer: mapper, piece })
   }
 
   @status = :mapped(mapper)
@@ -111,11 +123,11 @@ pub fn Square.outdate(edit self) {
   @confirmation = none
 }
 
-// The tracing isn't on the map after all. Its mappers are kept, so that a reset can't let them
-// approve this ground or earn a second piece from it.
+// None of its tracing is on the map after all.
 pub fn Square.reset(edit self) {
   @status = :unmapped
   @confirmation = none
+  for edit mapper in @mappers { mapper.is_on_map = false }
 }
 
 // What `reopen` and `outdate` leave, for claims about many squares at once.

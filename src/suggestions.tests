@@ -42,3 +42,12 @@ test "nobody is asked to review their own work, and near squares come first" {
 test "a square is shared only when the work runs out" {
   expect deal(under_way(), "a b c", 2) == ["map E1, map F1", "map G1, update D1", "fix C1, map E1"]
 }
+
+test "a reset doesn't send a mapper to review their old square" {
+  var project = under_way()
+  project.apply(:mapped(square_id("G1"), person("sue")))
+  project.apply(:reset(square_id("G1")))
+  project.apply(:mapped(square_id("G1"), person("ann")))
+  expect deal(project, "sue", 2) == ["review B1, fix C1"]
+  expect deal(project, "rex", 2) == ["review B1, review G1"]
+}
