@@ -13,7 +13,7 @@ const names: List<Text> = ["rex", "sue", "tom", "uma", "ann", "bob", "cat"]
 const appointed: List<Text> = ["rex", "sue", "tom", "uma"]
 const corners: List<Text> = ["nw", "ne", "sw", "se"]
 
-type Action = map | split | approve | confirm | reject | photograph | photograph_row
+type Action = map | split | reset | approve | confirm | reject | photograph | photograph_row
 data Step { action: Action, place: Text, who: Text, taken: u8 }
 
 data Plot { name: Text, state: Text = "unmapped", author: Text = "", approved_at: Int = 0 }
@@ -32,6 +32,7 @@ data Model {
   rules: Rules,
   plots: List<Plot>,
   mappings: List<Step> = [],
+  resets: List<(Text, Int)> = [],  // Each place, and how many mappings came before its reset.
   photos: List<(Text, u8)> = [],
   verdicts: List<Verdict> = [],
   demoted_at: Map<Text, Int> = Map(),
@@ -39,6 +40,7 @@ data Model {
   last_place: Map<Text, Text> = Map(),
   log: List<(Step, Bool)> = [],  // Each step, and whether it was accepted.
   has_limited_rechecks: Bool = false,
+  tried_after_reset: Set<Action> = Set(),  // Verdicts by reviewers whose own tracing was reset.
 }
 
 fn is_inside(inner: Str, outer: Str) -> Bool { "{inner}.".starts_with("{outer}.") }
@@ -49,6 +51,13 @@ fn Model.is_since_demotion(self, verdict: Verdict, who: Str) -> Bool {
 
 fn Model.has_mapped(self, who: Str, place: Str) -> Bool {
   @mappings.any(each => each.who == who and is_inside(place, each.place))
+}
+
+// Those who have mapped a current square since it, or a square that it came from, was last reset.
+fn Model.tracers_of(self, place: Str) -> List<Text> {
+  since = @resets.last_where(((ground, _)) => is_inside(place, ground))?.1 else 0
+  Set.of(@mappings[since..].filter(each => is_inside(place, each.place)).map(each => each.who))
+    .keys()
 }
 
 // A piece of work is known by the line in which its author first mapped that ground.
@@ -155,6 +164,12 @@ fn Model.follow(edit self, step: Step) -> Bool {
 
       true
     }
+    :reset => {
+      index = @plots.find_where(plot => plot.name == step.place) else return false
+      @plots[index] = Plot { name: step.place }
+      @resets.push((step.place, @mappings.size))
+      true
+    }
     :approve | :confirm | :reject => @judge(step)
     :photograph => @photograph(step.place, step.taken)
     :photograph_row => {
@@ -189,8 +204,13 @@ fn Model.judge(edit self, step: Step) -> Bool {
   index = @plots.find_where(plot => plot.name == step.place) else return false
   was = @plots[index]
   is_approval = step.action is :approve
-  if @has_mapped(step.who, step.place) or not @may_review(step.who) { return false }
+  if @tracers_of(step.place).has(step.who) or not @may_review(step.who) { return false }
   if was.state != "mapped" and (is_approval or was.state != "approved") { return false }
+  if @has_mapped(step.who, step.place) {
+    @tried_after_reset.add(step.action)
+    if step.action is not :reject { return false }
+  }
+
   if step.action is :confirm and not @may_confirm(step.who, was) { return false }
 
   @last_place[step.who] = step.place
@@ -365,9 +385,8 @@ fn Model.listing(self) -> List<Text> {
   var lines: List<Text> = ["square status imagery approved by confirmed by mapped by"]
   for plot in @plots.sorted_by(plot => reading_order(plot.name)) {
     reviewers = "{@approver_of(plot) else "-"} {@confirmation_of(plot)?.reviewer else "-"}"
-    mappers =
-      Set.of(@mappings.filter(each => is_inside(plot.name, each.place)).map(each => each.who))
-    mapped_by: Text = if mappers.is_empty() { "-" } else { mappers.keys().join(", ") }
+    mappers = @tracers_of(plot.name)
+    mapped_by: Text = if mappers.is_empty() { "-" } else { mappers.join(", ") }
     lines.push(
       "{plot.name} {titles[plot.state]} {day(@date_of(plot.name))} {reviewers} {mapped_by}"
     )
@@ -401,6 +420,7 @@ fn to_event(step: Step) -> Event {
   match step.action {
     :map => :mapped(id, person(step.who))
     :split => :split(id)
+    :reset => :reset(id)
     :approve => :approved(id, person(step.who))
     :confirm => :confirmed(id, person(step.who))
     :reject => :rejected(id, person(step.who))
@@ -417,6 +437,7 @@ fn to_line(step: Step, number: Int) -> Text {
   match step.action {
     :map => "mapped {step.place} by {who}"
     :split => "split {step.place}"
+    :reset => "reset {step.place}"
     :approve => "approved {step.place} by {who}"
     :confirm => "confirmed {step.place} by {who}"
     :reject => "rejected {step.place} by {who}"
@@ -435,13 +456,14 @@ fn random_step(edit rng: random.Rng, model: Model, number: Int) -> Step {
     else => name
   }
 
-  action: Action = match rng.below(133) {
+  action: Action = match rng.below(137) {
     0..=24 => :map
     25..=27 => :split
     28..=76 => :approve
     77..=95 => :reject
     96..=98 => :photograph
     99 => :photograph_row
+    100..=103 => :reset
     else => :confirm
   }
 
@@ -596,6 +618,9 @@ test "a project agrees with the model after every step of a long log" {
   expect models.count(model => model.has_overturned_confirmation()) >= 20
   expect models.count(model => model.has_double_demotion()) >= 5
   expect models.count(model => model.has_limited_rechecks) >= 20
+  for verdict in [Action.approve, :confirm, :reject] {
+    expect models.count(model => model.tried_after_reset.has(verdict)) >= 20
+  }
 }
 
 // With `stet test --for`, this one goes on to logs that have never been tried.
