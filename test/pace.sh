@@ -49,3 +49,15 @@ awk 'function visit(name, splits) {
 }
 BEGIN { visit("A1", 0) }' | expect_outdated A1 262144
 test "$(wc -l < err)" -eq 65536
+
+# Half of 250,000 trusted squares are reset, and one is mapped and reset as often. New pictures then
+# outdate just the other half.
+awk 'BEGIN {
+  for (row = 1; row <= 125000; row++) {
+    print "mapped A" row " by ann\napproved A" row " by rex"
+    print "mapped B" row " by ann\napproved B" row " by rex\nreset B" row
+    print "mapped B1 by bo\napproved B1 by rex\nreset B1"
+  }
+  print "imagery A1:B125000 taken 2023-02-21T09:00:00Z"
+}' | expect_outdated A1:B125000 125000
+test ! -s err
