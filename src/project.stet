@@ -393,6 +393,31 @@ pub fn Project.apply(edit self, event: Event) {
       and every quarter: Quarter { @square_at(id.cell, id.quarters + [quarter]) == was }
   }
 
+  // Just the current squares can be reset, and a reset touches nothing but its own square.
+  claim if event is :reset(id) { succeeds == (before.square(id) is not none) }
+  claim if succeeds and event is :reset(id) { follows_reset(before, id, self) }
+
+  // An unmapped square, reset or new, stays so until it's mapped. By the claims above, it then
+  // needs an approval of its own.
+  claim every id: SquareId {
+    if before.square_or_parent(id) is some(was)
+        and was.status is :unmapped
+        and @square(id) is some(now) {
+      now.status is :unmapped or (event is :mapped(ground, _) and is_within(id, ground))
+    }
+  }
+
+  // Someone's tracing is on a square from when they map it until it's reset.
+  claim every id: SquareId {
+    every volunteer: Volunteer {
+      if succeeds and @square(id) is some(now) and before.square_or_parent(id) is some(was) {
+        now.has_tracing_by(volunteer)
+          == ((was.has_tracing_by(volunteer) and event != :reset(id))
+            or (event is :mapped(ground, mapper) and mapper == volunteer and is_within(id, ground)))
+      }
+    }
+  }
+
   // Newer imagery ends the work on every square that it touches, and only mapping brings it back.
   claim every id: SquareId {
     if event is :imagery(region, taken)
@@ -473,7 +498,7 @@ pub fn Project.apply(edit self, event: Event) {
         if @square(other) is some(now) { before.square(other) == now or before.square(id) == now }
       }
     }
-    :reset(id) => @cells[id.cell].change(id.quarters, square => square.reset())
+    :reset(id) => @reset(id)
     :approved(id, reviewer) => @approve(id, reviewer)
     :confirmed(id, reviewer) => @confirm(id, reviewer)
     :rejected(id, reviewer) => @reject(id, reviewer)
@@ -505,6 +530,13 @@ fn Project.map(edit self, ground: SquareId, mapper: Volunteer) {
   if is_new { @pieces[mapper] = new_piece + 1 }
   @roster.enroll(mapper)
   @last_worked[mapper] = ground.cell
+}
+
+fn Project.reset(edit self, id: SquareId) {
+  proved require @refusal(:reset(id)) is none
+  claim follows_reset(old self, id, self)
+
+  @cells[id.cell].change(id.quarters, square => square.reset())
 }
 
 fn Project.cover_block(edit self, block: Block, taken: Moment) {
@@ -793,6 +825,16 @@ spec fn Project.follows_cover(
         == (before.has_imagery(id, date)
           or (is_shown and before.cells.has(id.cell) and date <= taken))
     }
+}
+
+// The other squares, the imagery's dates, and everyone's record and last square are as they were.
+spec fn follows_reset(before: Project, id: SquareId, after: Project) -> Bool {
+  before.square(id) is some(was)
+    and after.square(id) is some(now)
+    and now.is_reset_from(was)
+    and after.has_same_imagery(before)
+    and identical(after, Project { ..before, cells: after.cells })
+    and every other: SquareId { other == id or after.square(other) == before.square(other) }
 }
 
 // Whether the square has work that's trusted, or that an approval could make trusted.

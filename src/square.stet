@@ -36,6 +36,7 @@ pub type Square {
   claim if @status is :approved(approval) { not @has_mapper(approval.reviewer) }
   claim if @status is :approved(approval) { @has_mapper(approval.mapper) }
   claim if @status is :mapped(mapper) { @has_mapper(mapper) }
+  claim if @status is :unmapped { @mappers.all(mapper => not mapper.is_on_map) }
 
   // A confirmed square has the word of two different people, neither of whom mapped it.
   claim if @confirmation is some(second) {
@@ -66,6 +67,12 @@ pub fn Square.piece_of(self, volunteer: Volunteer) -> Piece? {
 // Mapping is a fact, so no status refuses it. If it did, the second of two people who traced a
 // square at once would be free to approve it. An approval doesn't cover tracing that came after it.
 pub fn Square.map(edit self, mapper: Volunteer, new_piece: Piece) {
+  claim every each: Volunteer {
+    @piece_of(each)
+        == ((old self).piece_of(each) else if each == mapper { new_piece } else { none })
+      and @has_tracing_by(each) == (each == mapper or (old self).has_tracing_by(each))
+  }
+
   // Someone who comes back after a reset goes last, like a newcomer, but keeps their piece.
   if not @has_tracing_by(mapper) {
     piece = @piece_of(mapper) else new_piece
@@ -125,6 +132,8 @@ pub fn Square.outdate(edit self) {
 
 // None of its tracing is on the map after all.
 pub fn Square.reset(edit self) {
+  claim @is_reset_from(old self)
+
   @status = :unmapped
   @confirmation = none
   for edit mapper in @mappers { mapper.is_on_map = false }
@@ -143,4 +152,14 @@ pub spec fn Square.reopened(self, reviewer: Volunteer) -> Square {
 
 pub spec fn Square.outdated(self) -> Square {
   if @status is :unmapped { self } else { Square { ..self, status: :outdated, confirmation: none } }
+}
+
+// Nobody's work is left on it, and its ground is still in each mapper's piece.
+pub spec fn Square.is_reset_from(self, was: Square) -> Bool {
+  @status is :unmapped
+    and @confirmation is none
+    and (was.status is not :unmapped or self == was)
+    and every each: Volunteer {
+      not @has_tracing_by(each) and @piece_of(each) == was.piece_of(each)
+    }
 }

@@ -213,6 +213,7 @@ pub spec fn is_mapped_from(now: Square, was: Square, mapper: Volunteer, new_piec
   now.status == :mapped(mapper) and now.confirmation is none and every each: Volunteer {
     is_new = each == mapper and not was.has_mapper(each)
     now.piece_of(each) == if is_new { new_piece } else { was.piece_of(each) }
+      and now.has_tracing_by(each) == (each == mapper or was.has_tracing_by(each))
   }
 }
 
