@@ -45,14 +45,18 @@ The report is still printed if only refusals were lost.
 | `rules.max_overturned_percent` | if that's more than this share of the approvals that they gave (0 by default) |
 | `rules.recheck_percent` | An approver's squares are dealt for a recheck while less than this share of their trusted area is confirmed, or while they have any overturn. With 0, the default, none are |
 
-A piece of work is the ground that a volunteer maps for the first time in one line. Splitting it or
-mapping it again makes no more pieces. The report's `approved` counts those that hold an approval's
-credit.
+A piece of work is the ground that a volunteer maps for the first time in one line. Splitting it,
+resetting it or mapping it again makes no more pieces. The report's `approved` counts those that
+hold an approval's credit.
 
 A second reviewer who agrees with an approval confirms the square, and one who disagrees rejects it.
 A confirmation counts as an approval that they gave, so it can be overturned too. The report's
 `confirmed` row is a part of `trusted`, and its `confirmed` column is the confirmed share of the
 trusted area that each volunteer approved. NOTES.md has the rules in full.
+
+A square whose tracing isn't on the map can be reset. It's unmapped again, its `mapped by` is
+cleared, and nobody is blamed or loses credit. Those who mapped it before still can't approve or
+confirm it.
 
 **The log** has one event on each line, oldest first, and `-` reads it from standard input. Lines
 end in LF or CR LF. A square's quarters are nw, ne, sw and se. Imagery covers a square, or a block
@@ -64,6 +68,7 @@ on neither, as in `Team#2`.
     approved B2.nw by Rex
     confirmed B2.nw by Uma
     rejected B2.nw by Sue    # This overturns Rex's approval and Uma's confirmation.
+    reset B2.se              # Ann's tracing there was lost.
     imagery A1:C2 taken 2023-02-21T09:00:00Z
 
 ## Using the library
@@ -99,17 +104,22 @@ A second look is the event `:confirmed(id, reviewer)`, which sets the square's `
 `suggest` deals the job `:recheck`. `coverage.share(state, :confirmed)` gives the confirmed part of
 `:trusted`. `tally.Tally.new(state)` has each approver's `confirmed_share`, and whether one `is_due`.
 
+A reset is the event `:reset(id)`. The square keeps its `mappers`, and clears each one's `is_on_map`
+until they map it again.
+
 ## What's proved
 These hold for every setup and every sequence of events. The proofs cover the library, from the
 events that it's given to the values that it returns, and not the reading or the printing. They're
 about `apply`. That `replay`, which the command uses, hands it every event is only tested.
 
 **Squares**
-- Once someone's mapping is accepted, they can never approve that square or any part of it. Telling
-  that two spellings of a name are the same person is only tested.
+- Once someone's mapping is accepted, they can never approve that square or any part of it, even
+  after a reset. Telling that two spellings of a name are the same person is only tested.
 - Mapping sends a square for review, even if it was approved, and bars only its own mapper.
-- A square that's waiting for review can be approved or rejected by any qualified reviewer who isn't
-  barred, and by nobody else. The only other way to an approval is to inherit it in a split.
+- A square that's waiting for review can be approved by any qualified reviewer who isn't barred, and
+  by nobody else. The only other way to an approval is to inherit it in a split.
+- A waiting or trusted square can be rejected by any qualified reviewer who hasn't mapped it since
+  it was last reset, and by nobody else.
 - The current squares cover the area with no gap or overlap, and the area never changes. The list of
   squares has each of them once.
 - Accepted imagery that's newer on any spot of a square ends its approval, and other imagery never
@@ -120,9 +130,17 @@ about `apply`. That `replay`, which the command uses, hands it every event is on
   the setup and in an event.
 - A project is refused exactly if its imagery is dated later than that, or its blocks add up to more
   than 1,000,000 cells. That the refusal comes at once is only tested.
-- An approval ends only if its square is mapped again, rejected or outdated, or its reviewer is
-  demoted. In a split, all four quarters keep it.
+- An approval ends only if its square is mapped again, reset, rejected or outdated, or its reviewer
+  is demoted. In a split, all four quarters keep it.
 - A refused event changes nothing.
+
+**Resets**
+- Any current square can be reset, and no other. It's then unmapped, with no approval or
+  confirmation, and keeps its imagery dates. Resetting an unmapped square changes nothing.
+- It stays unmapped, as do its quarters if it's split, until it's mapped. It isn't trusted until it
+  has then been approved anew.
+- A reset changes no other square, and nobody's standing, counts, pieces of work or last square.
+  That the square is no longer held for its mapper is only tested.
 
 **Confirmations**
 - A confirmed square is trusted, and its approver and confirmer are two different people, neither of
@@ -130,9 +148,9 @@ about `apply`. That `replay`, which the command uses, hands it every event is on
 - A trusted square that isn't confirmed yet can be confirmed by any qualified reviewer who isn't
   barred and didn't give its approval, and by nobody else. The only other way to a confirmation is
   to inherit it in a split, as all four quarters do.
-- A confirmation never outlasts its approval or passes to another one, so it ends with new mapping
-  or newer imagery. Otherwise it ends exactly when its own reviewer is demoted, and the square stays
-  trusted.
+- A confirmation never outlasts its approval or passes to another one, so it ends with new mapping,
+  a reset or newer imagery. Otherwise it ends exactly when its own reviewer is demoted, and the
+  square stays trusted.
 - It counts as an approval that its reviewer gave, and changes nobody else's counts. Rejecting the
   square is one rejection for the mapper, and overturns the approval and then the confirmation.
 
@@ -141,7 +159,7 @@ about `apply`. That `replay`, which the command uses, hands it every event is on
   they're a first reviewer who has never been demoted, or their counts meet the promotion rules.
 - Only a verdict changes those counts, and it changes them as NOTES.md says under Standing.
 - A line makes one piece of work if it maps ground that's new to its mapper, and nothing else makes
-  one. That ground stays in that piece, however it's split or mapped again.
+  one. That ground stays in that piece, however it's split, reset or mapped again.
 - A volunteer's `approved` is the number of their pieces that hold a credit, and is never more than
   the number of their pieces.
 - A reviewer is demoted exactly when an overturn takes them to the coordinator's limits. That leaves
