@@ -51,14 +51,17 @@ pub fn square_table(project: Project) -> Text {
     ["square", "status", "imagery", "approved by", "confirmed by", "mapped by"],
   ]
   for (id, square) in project.squares() {
-    mappers = square.mappers.filter(mapper => mapper.is_on_map)
+    mappers = square.mappers.filter_map(mapper => {
+      if mapper.is_on_map { mapper.volunteer.name[..] } else { none }
+    })
+
     rows.push([
       "{id}",
       coverage.stage_of(square.status).title,
       "{project.imagery_of(id) else panic("a current square is in the area")}",
       if square.status is :approved(approval) { approval.reviewer.name } else { "-" },
       if square.confirmation is some(confirmation) { confirmation.reviewer.name } else { "-" },
-      if mappers.is_empty() { "-" } else { mappers.map(each => each.volunteer.name).join(", ") },
+      if mappers.is_empty() { "-" } else { mappers.join(", ") },
     ])
   }
 
