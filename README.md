@@ -109,23 +109,27 @@ until they map it again.
 
 ## What's proved
 These hold for every setup and every sequence of events. The proofs cover the library, from the
-events that it's given to the values that it returns, and not the reading or the printing. They're
-about `apply`. That `replay`, which the command uses, hands it every event is only tested.
+events that `apply` is given to the values that come back. Reading the files, handing each event to
+`apply` (which the command does by `replay`) and printing the tables are only tested.
+
+In these rules, a person is a name in the log. Telling that two spellings are the same name is only
+tested, and someone who is logged under two different names can approve their own work.
 
 **Squares**
 - Once someone's mapping is accepted, they can never approve that square or any part of it, even
-  after a reset. Telling that two spellings of a name are the same person is only tested.
-- Mapping sends a square for review, even if it was approved, and bars only its own mapper.
-- A square that's waiting for review can be approved by any qualified reviewer who isn't barred, and
-  by nobody else. The only other way to an approval is to inherit it in a split.
+  after a reset.
+- Mapping sends a square for review, even if it was approved, and makes nobody else its mapper.
+- A square that's waiting for review can be approved by any qualified reviewer who never mapped it,
+  and by nobody else. The only other way to an approval is to inherit it in a split.
 - A waiting or trusted square can be rejected by any qualified reviewer who hasn't mapped it since
   it was last reset, and by nobody else.
 - The current squares cover the area with no gap or overlap, and the area never changes. The list of
   squares has each of them once.
-- Accepted imagery that's newer on any spot of a square ends its approval, and other imagery never
-  does. The square can't be approved until it's mapped again.
-- Each spot keeps the date of its newest pictures, whenever it's split. A square's date is that of
-  its oldest spot.
+- Accepted imagery that's newer on any spot of a square ends its approval, and the square can't be
+  approved until it's mapped again. Other imagery ends no approval. Mapping that's logged after new
+  pictures is taken to have used them.
+- Each spot keeps the date of its newest pictures, however its square is split. A square's date is
+  that of its oldest spot.
 - Imagery that's dated later than the present time that the library was last given is refused, in
   the setup and in an event.
 - A project is refused exactly if its imagery is dated later than that, or its blocks add up to more
@@ -145,21 +149,23 @@ about `apply`. That `replay`, which the command uses, hands it every event is on
 **Confirmations**
 - A confirmed square is trusted, and its approver and confirmer are two different people, neither of
   whom mapped it.
-- A trusted square that isn't confirmed yet can be confirmed by any qualified reviewer who isn't
-  barred and didn't give its approval, and by nobody else. The only other way to a confirmation is
-  to inherit it in a split, as all four quarters do.
+- A trusted square that isn't confirmed yet can be confirmed by any qualified reviewer who never
+  mapped it and didn't give its approval, and by nobody else. The only other way to a confirmation
+  is to inherit it in a split, as all four quarters do.
 - A confirmation never outlasts its approval or passes to another one, so it ends with new mapping,
   a reset or newer imagery. Otherwise it ends exactly when its own reviewer is demoted, and the
   square stays trusted.
-- It counts as an approval that its reviewer gave, and changes nobody else's counts. Rejecting the
-  square is one rejection for the mapper, and overturns the approval and then the confirmation.
+- A confirmation counts as an approval that its reviewer gave, and changes nobody else's counts.
+- Rejecting a confirmed square is one rejection for the mapper, and overturns both the approval and
+  the confirmation. Each is overturned at most once, and never by the person who gave it.
 
 **Standing**
 - At the start, just the first reviewers are qualified. After that, someone is qualified exactly if
   they're a first reviewer who has never been demoted, or their counts meet the promotion rules.
-- Only a verdict changes those counts, and it changes them as NOTES.md says under Standing.
-- A line makes one piece of work if it maps ground that's new to its mapper, and nothing else makes
-  one. That ground stays in that piece, however it's split, reset or mapped again.
+- Only an approval, a confirmation or a rejection changes anyone's counts, and it changes them as
+  NOTES.md says under Standing.
+- An accepted line makes one piece of work if it maps ground that's new to its mapper, and nothing
+  else makes one. That ground stays in that piece, however it's split, reset or mapped again.
 - A volunteer's `approved` is the number of their pieces that hold a credit, and is never more than
   the number of their pieces.
 - A reviewer is demoted exactly when an overturn takes them to the coordinator's limits. That leaves
@@ -171,16 +177,18 @@ about `apply`. That `replay`, which the command uses, hands it every event is on
 - The trusted figure is the exact share of the area whose approvals stand, rounded down, at any
   depth of splitting. It's 100% if every square is approved, and less otherwise. Its count of
   squares is exact too.
-- The same holds for the confirmed figure, and for the other four rows. Which of those four an
-  unapproved square belongs in is only tested.
-- An approver's confirmed share is that of the exact areas, rounded down, at any depth of splitting.
+- The confirmed figure is exact in the same way, and so is the confirmed share of the trusted area
+  that each person approved.
+- The other four rows add up their squares exactly. Which squares they count is only tested.
 
 **Suggestions**
 - Each suggested job is one that its square needs, and that the project would accept from that
   volunteer as it stands now. For a review or a recheck, it would accept either verdict.
-- A square is dealt for a recheck only if its approver was due when the deal began, and to just one
-  person. That rechecks are dealt while they're needed, and stop at the percent, is only tested.
-- Everyone gets as many different squares as were asked for, or else all that they could work on,
+- A recheck is suggested only if `recheck_percent` calls for more second looks at its approver's
+  squares. That rechecks are offered while they're needed, and stop at the percent, is only tested.
+- One set of suggestions gives each recheck to just one person. Another run may give it to someone
+  else, since nothing is reserved.
+- Everyone gets as many different squares as were asked for, or else every job that they could do,
   apart from rechecks. Which squares come first, and sharing them out, is only tested.
 
 ## What's checked at run time
