@@ -845,3 +845,51 @@ test "the squares list just those who mapped them since their last reset" with s
     expect run_command("squares setup -", input) == CommandResult { stdout }
   })
 }
+
+test "imagery whose year is mistyped backward is refused, and the report goes on" with scenarios {
+  input = """
+    mapped A1 by Ann
+    approved A1 by Rex
+    imagery A1 taken 2026-01-05T09:00:00Z
+    """
+  stdout = """
+    square  status    imagery                   approved by  confirmed by  mapped by
+    A1      trusted   2026-12-28T00:00:00.000Z  rex          -             ann
+    B1      unmapped  2026-12-28T00:00:00.000Z  -            -             -
+
+    """
+  stderr = "line 3 refused: that imagery is no newer than what came before\n"
+  with_tool(() => {
+    write_file("setup", setup_of(["A1:B1"]).replace("2023-02-07T10", "2026-12-28T00"))
+    expect run_command("squares setup -", input) == CommandResult { stdout, stderr }
+  })
+}
+
+test "imagery that's newer on one part is accepted, but not a second time" with scenarios {
+  input = """
+    split A1
+    imagery A1.nw taken 2023-02-21T09:00:00Z
+    imagery B1 taken 2023-02-21T09:00:00Z
+    mapped A1 by Ann
+    approved A1.nw by Rex
+    approved A1.ne by Rex
+    imagery A1:C1 taken 2023-02-21T09:00:00Z
+    mapped B1 by Ann
+    approved B1 by Sue
+    imagery A1:C1 taken 2023-02-21T09:00:00Z
+    """
+  stdout = """
+    square  status    imagery                   approved by  confirmed by  mapped by
+    A1.nw   trusted   2023-02-21T09:00:00.000Z  rex          -             ann
+    A1.ne   outdated  2023-02-21T09:00:00.000Z  -            -             ann
+    A1.sw   outdated  2023-02-21T09:00:00.000Z  -            -             ann
+    A1.se   outdated  2023-02-21T09:00:00.000Z  -            -             ann
+    B1      trusted   2023-02-21T09:00:00.000Z  sue          -             ann
+
+    """
+  stderr = "line 10 refused: that imagery is no newer than what came before\n"
+  rules = Rules { approvals_to_promote: 2, overturns_to_demote: 2 }
+  with_project("A1:B1", "Rex Sue", rules, () => {
+    expect run_command("squares setup -", input) == CommandResult { stdout, stderr }
+  })
+}
