@@ -173,8 +173,12 @@ fn Model.follow(edit self, step: Step) -> Bool {
     :approve | :confirm | :reject => @judge(step)
     :photograph => @photograph(step.place, step.taken)
     :photograph_row => {
-      for cell in ["A", "B", "C"] { _ = @photograph("{cell}{step.place[1..2]}", step.taken) }
-      true
+      var is_new = false
+      for cell in ["A", "B", "C"] {
+        if @photograph("{cell}{step.place[1..2]}", step.taken) { is_new = true }
+      }
+
+      is_new
     }
   }
 }
@@ -188,7 +192,9 @@ fn Model.date_of(self, place: Str) -> u8 {
   @photos.filter(((shown, _)) => is_inside(place, shown)).map(((_, taken)) => taken).max() else 0
 }
 
+// Returns whether the picture is newer on some spot of the area.
 fn Model.photograph(edit self, place: Str, taken: u8) -> Bool {
+  is_new = not place.starts_with("C") and taken > @date_of(place)
   for at in 0..@plots.size {
     plot = @plots[at]
     is_newer = (is_inside(plot.name, place) and taken > @date_of(plot.name))
@@ -197,7 +203,7 @@ fn Model.photograph(edit self, place: Str, taken: u8) -> Bool {
   }
 
   @photos.push((copy place, taken))
-  not place.starts_with("C")
+  is_new
 }
 
 fn Model.judge(edit self, step: Step) -> Bool {

@@ -459,6 +459,18 @@ pub fn Project.apply(edit self, event: Event) {
     }
   }
 
+  // Imagery is accepted exactly if it's newer on some spot of the area, and isn't from the future.
+  claim if event is :imagery(region, taken) {
+    succeeds == (taken <= before.present and before.has_older_spot(region, taken))
+  }
+
+  // No picture is lost in silence: one that's accepted brings some ground up to its date.
+  claim if succeeds and event is :imagery(_, taken) {
+    any id: SquareId {
+      @has_imagery(id, taken) and not before.has_imagery(id, taken)
+    }
+  }
+
   // Imagery from the future is refused, so no ground gets a date that makes real pictures look old.
   claim if event is :imagery(_, taken) and taken > before.present { fails }
   claim @present == before.present
@@ -808,6 +820,13 @@ spec fn Project.has_no_future_imagery(self) -> Bool {
 spec fn Project.is_newer(self, region: Region, taken: Moment, id: SquareId) -> Bool {
   (covers(region, id) and not @has_imagery(id, taken))
     or (region is :square(part) and is_within(part, id) and not @has_imagery(part, taken))
+}
+
+// Whether some ground of the area, however small, is in this region and has only older pictures.
+spec fn Project.has_older_spot(self, region: Region, taken: Moment) -> Bool {
+  any id: SquareId {
+    @cells.has(id.cell) and covers(region, id) and not @has_imagery(id, taken)
+  }
 }
 
 // What a picture of whole cells leaves of this ground, which it may or may not show.

@@ -201,7 +201,8 @@ test "imagery ends an approval exactly if some spot of the square had only older
     taken = day(u8(4 + number / 15 + rng.below(4)))
     renewed = specks.filter(speck => speck.starts_with(place) and dates[speck] < taken)
     for speck in renewed { dates[speck] = taken }
-    project.apply(:imagery(:square(square_id(place)), taken))
+    outcomes = project.replay([:imagery(:square(square_id(place)), taken)])
+    expect (outcomes == [none]) == not renewed.is_empty()
 
     expect project.trusted()
       == squares.filter(name => not renewed.any(speck => speck.starts_with(name))).join(" ")
