@@ -30,6 +30,7 @@
 13. Nobody is dealt a recheck that they couldn't both confirm and reject.
 14. A reset square isn't trusted again until it has been mapped and approved anew.
 15. A reset changes no other square, and nobody's standing, `approved`, `rejected` or `overturned`.
+16. Imagery is accepted only if it's newer on some spot of the area.
 
 ## Other rules
 **Squares**
@@ -57,7 +58,9 @@
 - An approval's time is its place in the log. Work is taken to be done on the newest imagery that
   the log has given for that square so far.
 - Imagery is newer if, on some spot that it shows, it was taken later than all the pictures so far.
-  Older or equal imagery changes nothing, and so does the part of a block that's outside the area.
+  The parts of an accepted picture that are no newer, or are outside the area, change nothing.
+- Imagery that's newer on no spot of the area is refused. If it's in the future or wholly outside
+  the area, that's the reason that's given.
 - Newer imagery of part of a square outdates all of it, and splitting it afterward doesn't undo that.
 - The date that's printed for a square is that of the spot whose newest pictures are oldest.
 - Outdated work costs its mapper and its reviewer nothing.

@@ -60,8 +60,9 @@ confirm it.
 
 **The log** has one event on each line, oldest first, and `-` reads it from standard input. Lines
 end in LF or CR LF. A square's quarters are nw, ne, sw and se. Imagery covers a square, or a block
-of any size. A `#` starts a comment. After a name it needs a space on both sides, and inside a name
-on neither, as in `Team#2`.
+of any size. It's refused if it's newer on no spot of the area, which may mean that its date or an
+earlier picture's was mistyped. A `#` starts a comment. After a name it needs a space on both sides,
+and inside a name on neither, as in `Team#2`.
 
     mapped B2 by Ann Lee
     split B2
@@ -99,6 +100,7 @@ fn main() {
 The library reads no clock. `Project.new` takes the present time, and a caller that keeps running
 gives it again by `state.set_present(Clock.now())`. Imagery that's dated later is refused, in the
 setup by a `BadSetup`, and in an event by a `Refusal`. An area over the limit is a `BadSetup` too.
+Imagery that's newer on no spot of the area fails with the `Refusal` `:old_imagery`.
 
 A second look is the event `:confirmed(id, reviewer)`, which sets the square's `confirmation`, and
 `suggest` deals the job `:recheck`. `coverage.share(state, :confirmed)` gives the confirmed part of
@@ -132,6 +134,8 @@ tested, and someone who is logged under two different names can approve their ow
   that of its oldest spot.
 - Imagery that's dated later than the present time that the library was last given is refused, in
   the setup and in an event.
+- Other imagery is accepted exactly if it's newer on some spot of the area, so an accepted picture
+  always brings some ground up to its date.
 - A project is refused exactly if its imagery is dated later than that, or its blocks add up to more
   than 1,000,000 cells. That the refusal comes at once is only tested.
 - An approval ends only if its square is mapped again, reset, rejected or outdated, or its reviewer
@@ -199,7 +203,8 @@ A slow, separate model follows 100 fixed random logs, and more from generated se
 step, it's compared on what was refused, each square's status and confirmer, who may review, and the
 suggestions in their order. After every tenth, it's compared on the tables that `report` and
 `squares` print. Ten of the logs also go through the whole command as text. A second model keeps a
-date for each of a cell's 64 specks, and is compared on which approvals a picture ends.
+date for each of a cell's 64 specks, and is compared on whether a picture is accepted and which
+approvals it ends.
 
 Each character that Unicode defines is tried at the end of a name, to see that a change of case or
 of normal form makes no second volunteer. Invisible characters are tried in other places too. Letters

@@ -384,6 +384,7 @@ test "the squares say who confirmed them" with scenarios {
 
     """
   stderr = """
+    line 10 refused: that imagery is no newer than what came before
     line 12 refused: that square has been split
 
     """
@@ -761,9 +762,10 @@ test "a reset square keeps the date of its imagery" with scenarios {
     B2      unmapped  2023-02-07T10:00:00.000Z  -            -             -
 
     """
+  stderr = "line 8 refused: that imagery is no newer than what came before\n"
   rules = Rules { approvals_to_promote: 2, overturns_to_demote: 1 }
   with_project("A1:B2", "Rex Sue", rules, () => {
-    expect run_command("squares setup -", input) == CommandResult { stdout }
+    expect run_command("squares setup -", input) == CommandResult { stdout, stderr }
   })
 }
 

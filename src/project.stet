@@ -46,6 +46,7 @@ pub table Refusal   | message: Str {
   own_approval      | "they gave that square's approval"
   already_confirmed | "that square is already confirmed"
   future_imagery    | "that time is in the future"
+  old_imagery       | "that imagery is no newer than what came before"
 }
 
 pub type Project {
@@ -216,7 +217,8 @@ pub fn Project.refusal(self, event: Event) -> Refusal? {
       @review_refusal(id, reviewer) else @second_look_refusal(id, reviewer)
     :rejected(id, reviewer) => @review_refusal(id, reviewer)
     :imagery(_, taken) if @is_future(taken) => :future_imagery
-    :imagery(region, _) => if @touches(region) { none } else { :outside_area }
+    :imagery(region, _) if not @touches(region) => :outside_area
+    :imagery(region, taken) => if @is_newer_anywhere(region, taken) { none } else { :old_imagery }
   }
 }
 
@@ -257,6 +259,22 @@ fn Project.touches(self, region: Region) -> Bool {
     :square(id) => @cells.has(id.cell)
     :block(block) => not @cells_in(block).is_empty()
   }
+}
+
+fn Project.is_newer_anywhere(self, region: Region, taken: Moment) -> Bool {
+  claim result == @has_older_spot(region, taken)
+
+  match region {
+    :square(id) => @is_older(id, taken)
+    :block(block) => @cells_in(block).any(cell => @is_older(SquareId { cell }, taken))
+  }
+}
+
+// Ground is as old as its oldest spot, so one date answers for all of its parts.
+fn Project.is_older(self, id: SquareId, taken: Moment) -> Bool {
+  claim result == (@cells.has(id.cell) and not @has_imagery(id, taken))
+
+  @imagery_of(id) is some(date) and date < taken
 }
 
 // Either the block or the area may be far larger than the other, so this searches the smaller.
@@ -824,6 +842,7 @@ spec fn Project.is_newer(self, region: Region, taken: Moment, id: SquareId) -> B
 
 // Whether some ground of the area, however small, is in this region and has only older pictures.
 spec fn Project.has_older_spot(self, region: Region, taken: Moment) -> Bool {
+  opaque
   any id: SquareId {
     @cells.has(id.cell) and covers(region, id) and not @has_imagery(id, taken)
   }

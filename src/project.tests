@@ -149,7 +149,9 @@ test "newer imagery ends an approval until the square is mapped again, and nobod
 
   project.maps("ann", "B1")
   project.approves("rex", "B1")
-  project.apply(:imagery(:square(square_id("B1")), day(6)))  // Older pictures arrive late.
+
+  // Older pictures arrive late.
+  expect project.apply(:imagery(:square(square_id("B1")), day(6))) fails :old_imagery
   expect project.trusted() == "A1 B1"
 }
 
@@ -169,8 +171,31 @@ test "pictures of a quarter that are no newer than its own leave an approval alo
   project.splits("A1")
   project.maps("ann", "A1.nw")
   project.approves("rex", "A1.nw")
-  project.apply(:imagery(each(quarter, Region.block(block("A1:D1"))), day(each(7, 9))))
+  region = each(quarter, Region.block(block("A1:D1")))
+  expect project.replay([:imagery(region, day(each(7, 9)))])
+    == [if region == quarter { :old_imagery } else { none }]
   expect project.trusted() == "A1.nw"
+}
+
+test "pictures of all four quarters leave nothing for a picture of the whole to renew" {
+  var project = new_project()
+  whole = Region.read(each("A1", "A1:A1")) else panic("it's a place")
+  for quarter in Quarter.all {
+    expect project.refusal(:imagery(whole, day(7))) is none
+    project.apply(:imagery(:square(square_id("A1.{quarter.name}")), day(7)))
+  }
+
+  expect project.apply(:imagery(whole, day(7))) fails :old_imagery
+  project.apply(:imagery(whole, day(7) + 1ms))
+}
+
+test "imagery that's in the future or outside the area is refused for that, and not for its age" {
+  var project = new_project()
+  outside = Region.read(each("B2", "B2.nw", "B2:Z9")) else panic("it's a place")
+  expect project.apply(:imagery(outside, day(4))) fails :outside_area
+
+  project.set_present(day(3))
+  expect project.apply(:imagery(:square(square_id("A1")), day(4))) fails :future_imagery
 }
 
 // A1 and its parts, down to those that are this many splits deep.
@@ -235,7 +260,8 @@ test "imagery is accepted up to the time that was given last, and no later" {
   for present in [day(7), day(9), day(8)] {
     project.set_present(present)
     for taken in [present + 1ms, present - 1ms, present] {
-      expect (project.replay([:imagery(region, taken)]) == [none]) == (taken <= present)
+      var trial = copy project
+      expect (trial.replay([:imagery(region, taken)]) == [none]) == (taken <= present)
     }
   }
 }
