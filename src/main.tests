@@ -895,3 +895,39 @@ test "imagery that's newer on one part is accepted, but not a second time" with 
     expect run_command("squares setup -", input) == CommandResult { stdout, stderr }
   })
 }
+
+test "an event that's joined onto a name stops the report" with scenarios {
+  (input, line) = each(
+    (
+      "mapped A1 by Ann\napproved A1 by Rex\nmapped B1 by Boimagery A1:B1 taken 2023-02-21T09:00:00Z",
+      3,
+    ),
+    ("mapped B1 by Rexreset A1\napproved B1 by Rex", 1),
+  )
+  stderr =
+    "square-review: line {line}: that looks like two events with no line break between them\n"
+  expect_report(input, CommandResult { exit_code: 1, stderr })
+}
+
+test "a name may have an event's word or a square in it, and a comment may have both"
+    with scenarios {
+  input = """
+    mapped A1 by Ann Split
+    mapped B1 by Team B2
+    mapped C1 by Preset Crew
+    approved A1 by Team#2
+    mapped D1 by Bo # I had to reset D1 twice
+    """
+  stdout = """
+    square  status           imagery                   approved by  confirmed by  mapped by
+    A1      trusted          2023-02-07T10:00:00.000Z  team#2       -             ann split
+    B1      awaiting review  2023-02-07T10:00:00.000Z  -            -             team b2
+    C1      awaiting review  2023-02-07T10:00:00.000Z  -            -             preset crew
+    D1      awaiting review  2023-02-07T10:00:00.000Z  -            -             bo
+
+    """
+  rules = Rules { approvals_to_promote: 2, overturns_to_demote: 2 }
+  with_project("A1:D1", "Team#2", rules, () => {
+    expect run_command("squares setup -", input) == CommandResult { stdout }
+  })
+}
