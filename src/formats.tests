@@ -57,6 +57,48 @@ test "two lines are never read as one, whatever breaks them" {
   expect read_event(each(lines) + each(line_breaks) + each(lines)) fails Mistake
 }
 
+// Each kind of event has to be given a line here, or this won't compile.
+fn line_of(event: Event) -> Text {
+  match event {
+    :mapped(id, who) => "mapped {id} by {who}"
+    :split(id) => "split {id}"
+    :reset(id) => "reset {id}"
+    :approved(id, who) => "approved {id} by {who}"
+    :confirmed(id, who) => "confirmed {id} by {who}"
+    :rejected(id, who) => "rejected {id} by {who}"
+    :imagery(:square(id), taken) => "imagery {id} taken {taken}"
+    :imagery(:block(cells), taken) => "imagery {cells} taken {taken}"
+  }
+}
+
+fn events_of_each_kind(id: SquareId, who: Volunteer) -> List<Event> {
+  [
+    :mapped(id, who),
+    :split(id),
+    :reset(id),
+    :approved(id, who),
+    :confirmed(id, who),
+    :rejected(id, who),
+    :imagery(:square(id), day(1)),
+    :imagery(:block(block("A1:{id.cell}")), day(1)),
+  ]
+}
+
+// One log may end in spaces, and the next may begin with a byte order mark.
+test "two events are never read as one when the break between them is lost" (id: SquareId) {
+  for name in ["bo", "ann split", "team b2", "team#2", "زوي"] {
+    events = events_of_each_kind(id, person(name))
+    for first in events {
+      expect read_event(line_of(first)) == first
+      for second in events {
+        for gap in ["", " ", "\u{feff}"] {
+          expect read_event(line_of(first) + gap + line_of(second)) fails Mistake
+        }
+      }
+    }
+  }
+}
+
 test "a line break with nothing on one side of it does no harm" {
   (line, stray) = (each(lines), each(line_breaks))
   expect read_event(each("{stray}{line}", "{line}{stray} ")) == read_event(line)
