@@ -72,6 +72,12 @@ and inside a name on neither, as in `Team#2`.
     reset B2.se              # Ann's tracing there was lost.
     imagery A1:C2 taken 2023-02-21T09:00:00Z
 
+Before you join two logs, see that the first ends in a newline. An event that's joined onto a name
+stops the report as "two events". That's any name in which a word ends in `mapped`, `split`,
+`reset`, `approved`, `confirmed`, `rejected` or `imagery`, in any case, and the next word is a
+square or a block. Comments are free text, so **an event that's joined onto a comment is lost**,
+with no warning.
+
 ## Using the library
 From a file in src/:
 
@@ -208,7 +214,8 @@ approvals it ends.
 
 Each character that Unicode defines is tried at the end of a name, to see that a change of case or
 of normal form makes no second volunteer. Invisible characters are tried in other places too. Letters
-of different alphabets that look alike are still different (see NOTES.md). Reading the files, the
+of different alphabets that look alike are still different (see NOTES.md). Each kind of event is joined
+onto each other kind, to see that the line is never read as one event. Reading the files, the
 reasons for refusals and the exit codes have their own tests.
 
 test/large.sh runs each command on 100,000 squares, 900 volunteers and 230,000 lines, where a report

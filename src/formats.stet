@@ -17,6 +17,7 @@ pub table Mistake | message: Str {
   bad_place       | "expected a place such as B3 or B3.nw.se"
   bad_name        | "the name is blank or has a control character"
   unclear_hash    | "a # needs a space on both sides to start a comment, or on neither to be in a name"
+  two_events      | "that looks like two events with no line break between them"
   bad_time        | "expected a time such as 2023-02-21T09:00:00Z"
 }
 
@@ -67,8 +68,25 @@ fn read_square(name: Str) -> SquareId { SquareId.read(name) else fail Mistake.ba
 // two people, or make a second volunteer whose work the first could approve.
 fn read_name(words: [Str], comment: [Str]) -> Volunteer {
   who = Volunteer.read(words.join(" ")) else fail Mistake.bad_name
+  if hides_event(who.name) { fail Mistake.two_events }
   is_clear = not who.name.words().any(word => word.starts_with("#") or word.ends_with("#"))
     and comment.first_items(1).all(mark => plain_spelling(mark).trim_chars("#").is_empty())
   if not is_clear { fail Mistake.unclear_hash }
   who
+}
+
+const event_words = ["mapped", "split", "reset", "approved", "confirmed", "rejected", "imagery"]
+
+// If a log with no final newline is joined to another, a name runs on into the next event.
+fn hides_event(name: Str) -> Bool {
+  var previous: Str = ""
+  for word in name.words() {
+    if event_words.any(each => previous.ends_with(each)) and Region.read(word) is not none {
+      return true
+    }
+
+    previous = word
+  }
+
+  false
 }

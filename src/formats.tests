@@ -99,6 +99,17 @@ test "two events are never read as one when the break between them is lost" (id:
   }
 }
 
+test "a name hides an event just if a word ends in an event's word, and the next is a place" {
+  word = each("Boreset", "RESET", "Bo Split", "Bore\u{200b}set", "Bo\u{ff52}eset", "BOİMAGERY")
+  expect read_event(
+    "mapped B3 by {word} {each("A1", "b2.NW.se", "A1:C4", "A1 Lee", "A1 #lost")}"
+  ) fails :two_events
+
+  for name in ["{word}", "{word} Crew A1", "{word} A0", "{word}s A1", "{word}A1", "A1 {word}"] {
+    expect who_worked("mapped B3 by {name} # reset A1") == person(name)
+  }
+}
+
 test "a line break with nothing on one side of it does no harm" {
   (line, stray) = (each(lines), each(line_breaks))
   expect read_event(each("{stray}{line}", "{line}{stray} ")) == read_event(line)
