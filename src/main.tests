@@ -931,3 +931,34 @@ test "a name may have an event's word or a square in it, and a comment may have 
     expect run_command("squares setup -", input) == CommandResult { stdout }
   })
 }
+
+test "direction marks are left out of the names in the setup and the log" with scenarios {
+  input = """
+    mapped A1 by Rex\u{200e}
+    approved A1 by Rex
+    mapped B1 by \u{2068}Ann\u{2069} \u{202a}Lee\u{202c}
+    approved B1 by R\u{61c}ex
+    """
+  stdout = """
+    status             area  squares
+    trusted          50.00%        1
+      confirmed       0.00%        0
+    awaiting review  50.00%        1
+    rejected          0.00%        0
+    outdated          0.00%        0
+    unmapped          0.00%        0
+
+    volunteer  standing  approved  rejected  overturned  demoted  confirmed  next
+    ann lee    mapper           1         0      0 of 0        0          -  nothing to do
+    rex        reviewer         0         0      0 of 1        0      0.00%  nothing to do
+    sue        reviewer         0         0      0 of 0        0          -  review A1
+
+    """
+  stderr = "line 2 refused: they mapped that square, or one that it was split from\n"
+  rules = Rules { approvals_to_promote: 2, overturns_to_demote: 2 }
+  with_project("A1:B1", "\u{200f}Rex Sue", rules, () => {
+    expect run_command("report setup - -n 1", input) == CommandResult { stdout, stderr }
+    expect run_command("next setup - Sue\u{200e} sue -n 1", input)
+      == CommandResult { stdout: "sue  review A1\n", stderr }
+  })
+}
