@@ -5,8 +5,21 @@ test "every spelling of a name is the same volunteer" {
 
 expect Volunteer.read(each("", " ", "ann\u{1b}[2J")) is none
 
-// A direction mark is invisible too, but it changes how the letters around it read.
-expect Volunteer.read(each("\u{200b}", " \u{feff} \u{2800}", "\u{202e}xer")) is none
+// A direction override is invisible too, but it can make one name look like another.
+expect Volunteer.read(each("\u{200b}", " \u{feff} \u{2800}", "\u{202e}xer", "\u{202d}rex")) is none
+
+const direction_marks =
+  "\u{200e}\u{200f}\u{61c}\u{202a}\u{202b}\u{202c}\u{2066}\u{2067}\u{2068}\u{2069}"
+
+test "a direction mark never changes who a name is, or whether it's a name" (drawn: Text) {
+  for typed in [drawn[..], "", " ", "Zoe\u{308} I\u{307}pek", "زوي", "שרה כהן"] {
+    for (at, _) in unicode.char_indices("{typed}.") {
+      for mark in direction_marks.chars {
+        expect Volunteer.read("{typed[..at]}{mark}{typed[at..]}") == Volunteer.read(typed)
+      }
+    }
+  }
+}
 
 test "a character that can't be seen makes no new volunteer, wherever it is" {
   unseen = each("\u{200b}", "\u{ad}", "\u{2060}", "\u{feff}", "\u{fe0f}", "\u{3164}", "\u{fff9}")
@@ -38,10 +51,10 @@ test "no character of Unicode gives a name a second spelling" {
     if unicode.category(char) is :unassigned | :private_use { continue }
 
     typed = "rex{char}"
-    volunteer = Volunteer.read(typed) else {
-      expect char.is_unsafe_to_print()
-      continue
-    }
+    is_barred = char is '\u{202d}' | '\u{202e}'
+      or (unicode.category(char) is :control and not char.is_space())
+    expect (Volunteer.read(typed) is none) == is_barred
+    volunteer = Volunteer.read(typed) else continue
 
     // Only a mark or a letter that joins the one before it may take up no room.
     is_joined = unicode.category(char) is :nonspacing_mark | :spacing_mark | :enclosing_mark
