@@ -31,6 +31,7 @@
 14. A reset square isn't trusted again until it has been mapped and approved anew.
 15. A reset changes no other square, and nobody's standing, `approved`, `rejected` or `overturned`.
 16. Imagery is accepted only if it's newer on some spot of the area.
+17. A direction mark never makes a second volunteer.
 
 ## Other rules
 **Squares**
@@ -72,6 +73,10 @@
 - Names are the same whatever their case or spacing, and are printed in lower case. Characters that
   can't be seen are left out, and wide letters, ligatures and curly apostrophes are made plain. The
   Turkish ı and İ both count as i, so that IŞIK is Işık. Other accents make a different name.
+- The direction marks U+200E, U+200F, U+061C, U+202A to U+202C and U+2066 to U+2069 are left out
+  too, wherever a name is read, and a name with nothing else is blank. The overrides U+202D and
+  U+202E, which can make one name look like another, are refused. So are other control characters,
+  apart from those that count as spacing, such as a tab.
 - Volunteers aren't registered, and the log is trusted to say who did what. So one person with two
   names is two volunteers, even by a slip, or by a look-alike letter of another alphabet.
 - The coordinator names the first reviewers, who keep their standing until they're demoted. Others

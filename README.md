@@ -213,10 +213,10 @@ date for each of a cell's 64 specks, and is compared on whether a picture is acc
 approvals it ends.
 
 Each character that Unicode defines is tried at the end of a name, to see that a change of case or
-of normal form makes no second volunteer. Invisible characters are tried in other places too. Letters
-of different alphabets that look alike are still different (see NOTES.md). Each kind of event is joined
-onto each other kind, to see that the line is never read as one event. Reading the files, the
-reasons for refusals and the exit codes have their own tests.
+of normal form makes no second volunteer. Invisible characters and direction marks are tried in
+other places too. Letters of different alphabets that look alike are still different (see NOTES.md).
+Each kind of event is joined onto each other kind, to see that the line is never read as one event.
+Reading the files, the reasons for refusals and the exit codes have their own tests.
 
 test/large.sh runs each command on 100,000 squares, 900 volunteers and 230,000 lines, where a report
 takes under 2 seconds and about 75 MB. It also reports on the largest area that's allowed.

@@ -24,7 +24,7 @@ test "a comment isn't part of the name, whatever space comes before it" {
 
 // A wrong guess either merges two people, or lets one of them approve their own work.
 test "what follows a # is plainly a comment or plainly the name, or else the line is refused" {
-  gaps = ["", "\u{200b}", " ", "\u{a0}", "\u{200b} \u{200b}"]
+  gaps = ["", "\u{200b}", "\u{200f}", " ", "\u{a0}", "\u{200b} \u{200b}"]
   (before, after) = (each(gaps), each(gaps))
   typed = "ann lee{before}{each("#", "##", "\u{ff03}", "\u{fe5f}")}{after}{each("2", "all done")}"
   line = "{each("mapped", "approved", "confirmed", "rejected")} B3 by {typed}"
@@ -128,7 +128,7 @@ test "each mistake in a line is named" {
   expect read_event(
     each("mapped A1:B2 by ann", "imagery 3B taken 2023-02-21T09:00:00Z")
   ) fails :bad_place
-  expect read_event("mapped B3 by \u{7}") fails :bad_name
+  expect read_event("mapped B3 by {each("\u{7}", "\u{200e}", "\u{202e}xer")}") fails :bad_name
   expect read_event("imagery B3 taken 2027-02-30T09:00:00Z") fails :bad_time
 }
 

@@ -14,11 +14,21 @@ pub Volunteer is FromText {
   // Reads a name, whatever its case and spacing, and leaves out what can't be seen. Returns none if
   // it's blank or can't be printed.
   fn read(typed: Str) -> Volunteer? {
-    if typed.chars.any(char => char.is_unsafe_to_print() and not char.is_space()) { return none }
+    if typed.chars.any(char => is_barred(char)) { return none }
     name = unicode.name_key(unicode.words(plain_spelling(typed)).join(" "))
     if name.is_empty() { return none }
     Volunteer { name }
   }
+}
+
+fn is_barred(char: Char) -> Bool {
+  char.is_unsafe_to_print() and not char.is_space() and not is_direction_mark(char)
+}
+
+// Pasted Arabic and Hebrew names carry these. The overrides U+202D and U+202E aren't among them,
+// since they can make one name look like another.
+fn is_direction_mark(char: Char) -> Bool {
+  char is '\u{200e}' | '\u{200f}' | '\u{61c}' | '\u{202a}'..='\u{202c}' | '\u{2066}'..='\u{2069}'
 }
 
 // Pasted text often carries these, such as a zero-width space or a soft hyphen.
