@@ -962,3 +962,17 @@ test "direction marks are left out of the names in the setup and the log" with s
       == CommandResult { stdout: "sue  review A1\n", stderr }
   })
 }
+
+test "a name that the log couldn't hold is refused in the setup and by next" with scenarios {
+  name = each("Team #2", "C# team", "Rexreset A1")
+  with_tool(() => {
+    dealt = run_command("next setup log Rex '{name}'")
+    expect dealt.exit_code == 2 and dealt.stdout == "" and dealt.stderr.contains("must be a name")
+
+    write_file("setup", setup.replace("Sue", name))
+    expect run_command("report setup log") == CommandResult {
+      exit_code: 1,
+      stderr: "square-review: setup: \"first_reviewers[1]\": must be a name\n",
+    }
+  })
+}
