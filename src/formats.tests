@@ -168,3 +168,51 @@ test "damaged input is read or refused, and never panics" (position: u16, byte: 
   _ = read_event(damaged) catch _ {}
   _ = read_setup(damaged) catch _ {}
 }
+
+// The command line and the library read a name by `Volunteer.read`.
+fn check_name(typed: Str) {
+  accepted = Volunteer.read(typed)
+  appointed = read_setup(setup.replace(`"Rex"`, json.encode(typed))).first_reviewers
+      .first() catch _ {
+    none
+  }
+
+  expect appointed == accepted
+
+  // A line break in a name is only spacing, so it's written as a space.
+  written = unicode.words(typed).join(" ")
+  logged = who_worked("approved B3 by {written}") catch _ { none }
+  if accepted is some(who) {
+    expect logged == who and who_worked("approved B3 by {who} # as it's printed") == who
+  } else {
+    // It wasn't refused for nothing: the log stops too, or takes a part of it for a comment.
+    expect logged is none or plain_spelling(typed).contains(" #")
+  }
+}
+
+test "any name that's accepted can be written in the log, and is the same person there" (
+  typed: Text,
+) {
+  check_name(typed)
+}
+
+const name_parts: List<Text> = [
+  "Bo",
+  "reset",
+  " A1",
+  " ",
+  "\n",
+  "#",
+  "\u{ff03}",  // A wide #.
+  "\u{b4}",    // This accent is made plain as a space and a mark.
+  "\u{2800}",
+  "\u{200e}",
+]
+
+test "the setup and the log agree on every short name that's made of troublesome parts" {
+  var names: List<Text> = [""]
+  for _ in 0..4 {
+    names = names.flat_map(name => name_parts.map(part => name + part))
+    for name in names { check_name(name) }
+  }
+}
