@@ -32,6 +32,8 @@
 15. A reset changes no other square, and nobody's standing, `approved`, `rejected` or `overturned`.
 16. Imagery is accepted only if it's newer on some spot of the area.
 17. A direction mark never makes a second volunteer.
+18. Any name that the setup or `next` accepts can be written in the log, and means the same person
+    there.
 
 ## Other rules
 **Squares**
@@ -77,6 +79,8 @@
   too, wherever a name is read, and a name with nothing else is blank. The overrides U+202D and
   U+202E, which can make one name look like another, are refused. So are other control characters,
   apart from those that count as spacing, such as a tab.
+- A name is tested for a `#` or a second event after it's been made plain. A line break in a name
+  that's given to the setup, `next` or the library is spacing, so the log has a space there.
 - Volunteers aren't registered, and the log is trusted to say who did what. So one person with two
   names is two volunteers, even by a slip, or by a look-alike letter of another alphabet.
 - The coordinator names the first reviewers, who keep their standing until they're demoted. Others

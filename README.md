@@ -78,6 +78,9 @@ stops the report as "two events". That's any name in which a word ends in `mappe
 square or a block. Comments are free text, so **an event that's joined onto a comment is lost**,
 with no warning.
 
+The setup and `next` refuse a name that the log couldn't hold, as they do a blank one. That's one
+that reads as two events, or has a word that begins or ends with `#`, as `Team #2` does.
+
 ## Using the library
 From a file in src/:
 
@@ -107,6 +110,9 @@ The library reads no clock. `Project.new` takes the present time, and a caller t
 gives it again by `state.set_present(Clock.now())`. Imagery that's dated later is refused, in the
 setup by a `BadSetup`, and in an event by a `Refusal`. An area over the limit is a `BadSetup` too.
 Imagery that's newer on no spot of the area fails with the `Refusal` `:old_imagery`.
+
+`Volunteer.read` returns none for a name that's blank or that the log couldn't hold, and
+`Volunteer.parse` fails with the reason.
 
 A second look is the event `:confirmed(id, reviewer)`, which sets the square's `confirmation`, and
 `suggest` deals the job `:recheck`. `coverage.share(state, :confirmed)` gives the confirmed part of

@@ -64,29 +64,17 @@ fn starts_comment(word: Str) -> Bool { plain_spelling(word).starts_with("#") }
 
 fn read_square(name: Str) -> SquareId { SquareId.read(name) else fail Mistake.bad_place }
 
-// "Team #2" and "rex #done" look alike, as do "C# team" and "rex# done". A wrong guess would merge
-// two people, or make a second volunteer whose work the first could approve.
+// "rex #done" looks like "Team #2", so after a name, a comment's # has to stand alone.
 fn read_name(words: [Str], comment: [Str]) -> Volunteer {
-  who = Volunteer.read(words.join(" ")) else fail Mistake.bad_name
-  if hides_event(who.name) { fail Mistake.two_events }
-  is_clear = not who.name.words().any(word => word.starts_with("#") or word.ends_with("#"))
-    and comment.first_items(1).all(mark => plain_spelling(mark).trim_chars("#").is_empty())
-  if not is_clear { fail Mistake.unclear_hash }
-  who
-}
-
-const event_words = ["mapped", "split", "reset", "approved", "confirmed", "rejected", "imagery"]
-
-// If a log with no final newline is joined to another, a name runs on into the next event.
-fn hides_event(name: Str) -> Bool {
-  var previous: Str = ""
-  for word in name.words() {
-    if event_words.any(each => previous.ends_with(each)) and Region.read(word) is not none {
-      return true
+  who = Volunteer.parse(words.join(" ")) catch bad {
+    fail match bad {
+      :illegible => Mistake.bad_name
+      :two_events => Mistake.two_events
+      :unclear_hash => Mistake.unclear_hash
     }
-
-    previous = word
   }
 
-  false
+  is_clear = comment.first_items(1).all(mark => plain_spelling(mark).trim_chars("#").is_empty())
+  if not is_clear { fail Mistake.unclear_hash }
+  who
 }

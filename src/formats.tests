@@ -186,7 +186,7 @@ fn check_name(typed: Str) {
     expect logged == who and who_worked("approved B3 by {who} # as it's printed") == who
   } else {
     // It wasn't refused for nothing: the log stops too, or takes a part of it for a comment.
-    expect logged is none or plain_spelling(typed).contains(" #")
+    expect logged is none or plain_spelling(written).contains(" #")
   }
 }
 

@@ -1,5 +1,6 @@
 // Who a volunteer is.
 import unicode
+import ./grid { Region }
 
 // A name has one spelling here, or "Ann" could approve what "ann" had mapped.
 pub type Volunteer { pub readonly name: Text }
@@ -11,14 +12,48 @@ pub Volunteer is Shown {
 pub Volunteer is FromText {
   misfit = "must be a name"
 
-  // Reads a name, whatever its case and spacing, and leaves out what can't be seen. Returns none if
-  // it's blank or can't be printed.
   fn read(typed: Str) -> Volunteer? {
-    if typed.chars.any(char => is_barred(char)) { return none }
-    name = unicode.name_key(unicode.words(plain_spelling(typed)).join(" "))
-    if name.is_empty() { return none }
-    Volunteer { name }
+    Volunteer.parse(typed) catch _ { none }
   }
+}
+
+pub type BadName =
+  | illegible  // It's blank, or can't be printed.
+  | two_events
+  | unclear_hash
+
+// Reads a name, whatever its case and spacing, and leaves out what can't be seen. It fails with a
+// BadName if the log couldn't hold it. Every Volunteer is made here, so anyone's work can be
+// logged.
+pub fn Volunteer.parse(typed: Str) -> Volunteer {
+  if typed.chars.any(char => is_barred(char)) { fail BadName.illegible }
+  name = unicode.name_key(unicode.words(plain_spelling(typed)).join(" "))
+  if name.is_empty() { fail BadName.illegible }
+  if hides_event(name) { fail BadName.two_events }
+  if has_unclear_hash(name) { fail BadName.unclear_hash }
+  Volunteer { name }
+}
+
+const event_words = ["mapped", "split", "reset", "approved", "confirmed", "rejected", "imagery"]
+
+// If a log with no final newline is joined to another, a name runs on into the next event.
+fn hides_event(name: Str) -> Bool {
+  var previous: Str = ""
+  for word in name.words() {
+    if event_words.any(each => previous.ends_with(each)) and Region.read(word) is not none {
+      return true
+    }
+
+    previous = word
+  }
+
+  false
+}
+
+// "Team #2" and "rex #done" look alike, as do "C# team" and "rex# done". A wrong guess would merge
+// two people, or make a second volunteer whose work the first could approve.
+fn has_unclear_hash(name: Str) -> Bool {
+  name.words().any(word => word.starts_with("#") or word.ends_with("#"))
 }
 
 fn is_barred(char: Char) -> Bool {

@@ -51,9 +51,9 @@ test "no character of Unicode gives a name a second spelling" {
     if unicode.category(char) is :unassigned | :private_use { continue }
 
     typed = "rex{char}"
-    is_barred = char is '\u{202d}' | '\u{202e}'
+    is_refused = char is '\u{202d}' | '\u{202e}' | '#' | '\u{fe5f}' | '\u{ff03}'
       or (unicode.category(char) is :control and not char.is_space())
-    expect (Volunteer.read(typed) is none) == is_barred
+    expect (Volunteer.read(typed) is none) == is_refused
     volunteer = Volunteer.read(typed) else continue
 
     // Only a mark or a letter that joins the one before it may take up no room.
