@@ -1,4 +1,5 @@
 // Which squares each volunteer should take next.
+import cost
 import ./grid { SquareId }
 import ./project { Project, has_no_repeats, is_listed }
 import ./rechecks { Rechecks, has_due_approver }
@@ -62,6 +63,9 @@ pub fn suggest(project: Project, volunteers: [Volunteer], count: Size) -> List<P
       }
     }
   }
+
+  // Asking for nothing takes no time for the squares, however many there are.
+  claim if count == 0 { cost.steps() <= 10 + volunteers.sum(each => 10 + each.name.size) }
 
   open = open_squares(project)
 
