@@ -206,6 +206,8 @@ tested, and someone who is logged under two different names can approve their ow
   else, since nothing is reserved.
 - Everyone gets as many different squares as were asked for, or else every job that they could do,
   apart from rechecks. Which squares come first, and sharing them out, is only tested.
+- With a count of 0, the steps that `suggest` takes are limited by the volunteers' names alone,
+  however many squares there are. The time of the rest of the report is only tested.
 
 ## What's checked at run time
 The proofs are about calls that return, and don't rule out a panic.
@@ -227,7 +229,11 @@ Reading the files, the reasons for refusals and the exit codes have their own te
 test/large.sh runs each command on 100,000 squares, 900 volunteers and 230,000 lines, where a report
 takes under 2 seconds and about 75 MB. It also reports on the largest area that's allowed.
 Suggestions take time in proportion to volunteers times open squares, so a report on a million cells
-with those volunteers took 26 seconds and 430 MB.
+with those volunteers took 26 seconds and 430 MB. A backlog is slower. When 900 reviewers have mapped
+a million cells in random order, and again after new pictures, a report takes 94 seconds and 660 MB,
+or about two minutes on a slower machine.
+test/no_offers.sh checks that `report -n 0` takes about as long as `squares`, which on that backlog
+is under 5 seconds.
 test/rechecks.sh deals rechecks of 100,000 trusted squares to 900 reviewers, where a report takes
 about a second and 90 MB. That time grows with reviewers times the squares that are due.
 test/pace.sh checks that a line of the log takes time just for the ground that it names. The

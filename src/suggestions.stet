@@ -65,7 +65,13 @@ pub fn suggest(project: Project, volunteers: [Volunteer], count: Size) -> List<P
   }
 
   // Asking for nothing takes no time for the squares, however many there are.
-  claim if count == 0 { cost.steps() <= 10 + volunteers.sum(each => 10 + each.name.size) }
+  claim if count == 0 {
+    cost.steps() <= 10 + volunteers.sum(each => 10 + each.name.size)
+  }
+
+  if count == 0 {
+    return volunteers.map(volunteer => Plan { volunteer, tasks: [] })
+  }
 
   open = open_squares(project)
 

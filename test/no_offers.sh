@@ -1,6 +1,6 @@
 #!/bin/sh
 # With -n 0, nobody's work is weighed, so a report takes about as long as the list of squares. Each
-# run here takes a few seconds at most, and dealing to these people would take up to 100.
+# run here takes a few seconds at most, and dealing to these people would take up to two minutes.
 set -e
 
 cat > setup.json <<END
