@@ -1,13 +1,7 @@
 # Notes
 
 ## Open questions
-- **Should a reset let a square's earlier mappers approve it?** A reset square is to be "treated
-  like a square that nobody has worked on", but SPEC.md and rules 1 and 12 say that nobody approves
-  or confirms a square that they mapped. Those rules are kept, since a reset has no name on it, and
-  reverted tracing can come back. The cost is that someone who logged B2 by mistake can never
-  approve or confirm B2.
-- **Should mapping one's own square again after a reset be a new piece of work?** It isn't, by
-  rule 10. Otherwise one square, reset and mapped a few times, could promote its mapper.
+None.
 
 ## Rules that must always hold
 1. Nobody approves a square that they mapped, or a part of one that they mapped, however many
@@ -56,6 +50,10 @@
 - `mapped by` lists just those who have mapped the square since its last reset. Someone who mapped
   it only before then may reject the new tracing. They can't approve or confirm it, so they aren't
   dealt its review or its recheck.
+- That bar stays because a reset has no name on it, and reverted tracing can come back. So someone
+  who logged a square by mistake can never approve or confirm it.
+- Mapping one's own square again after a reset is no new piece of work. Otherwise one square, reset
+  and mapped a few times, could promote its mapper.
 
 **Imagery**
 - An approval's time is its place in the log. Work is taken to be done on the newest imagery that

@@ -224,7 +224,9 @@ Each character that Unicode defines is tried at the end of a name, to see that a
 of normal form makes no second volunteer. Invisible characters and direction marks are tried in
 other places too. Letters of different alphabets that look alike are still different (see NOTES.md).
 Each kind of event is joined onto each other kind, to see that the line is never read as one event.
-Reading the files, the reasons for refusals and the exit codes have their own tests.
+Drawn names, and short ones made of troublesome parts, are given to the setup and the log, to see
+that both take them for the same person. Reading the files, the reasons for refusals and the exit
+codes have their own tests.
 
 test/large.sh runs each command on 100,000 squares, 900 volunteers and 230,000 lines, where a report
 takes under 2 seconds and about 75 MB. It also reports on the largest area that's allowed.

@@ -1,4 +1,6 @@
 # Reviews
+The owner has answered the questions below. The program has since changed for 2, 6, 9, the names in
+8, `Team #2` in 11, and `-n 0` in 14. The rest stay as they were built, and NOTES.md has the rules.
 
 ## 2027-01-07, of b01a710
 **No bug was found.**
