@@ -231,9 +231,9 @@ codes have their own tests.
 test/large.sh runs each command on 100,000 squares, 900 volunteers and 230,000 lines, where a report
 takes under 2 seconds and about 75 MB. It also reports on the largest area that's allowed.
 Suggestions take time in proportion to volunteers times open squares, so a report on a million cells
-with those volunteers took 26 seconds and 430 MB. A backlog is slower. When 900 reviewers have mapped
-a million cells in random order, and again after new pictures, a report takes 94 seconds and 660 MB,
-or about two minutes on a slower machine.
+with those volunteers took 26 seconds and 430 MB. A backlog is slower. When 900 reviewers have
+mapped a million cells in random order, and again after new pictures, a report takes 94 seconds and
+660 MB, or about two minutes on a slower machine.
 test/no_offers.sh checks that `report -n 0` takes about as long as `squares`, which on that backlog
 is under 5 seconds.
 test/rechecks.sh deals rechecks of 100,000 trusted squares to 900 reviewers, where a report takes
