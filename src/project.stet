@@ -535,6 +535,15 @@ pub fn Project.apply(edit self, event: Event) {
     :imagery(:square(id), taken) => @cells[id.cell].add_imagery(id.quarters, taken)
     :imagery(:block(block), taken) => @cover_block(block, taken)
   }
+
+  // Only mapping puts ground in a piece. Without this, the proof about pieces is slow.
+  prove if event is :imagery(_, _) | :approved(_, _) | :confirmed(_, _) | :rejected(_, _) {
+    every id: SquareId {
+      if @square(id) is some(now) {
+        before.square(id) is some(was) and was.mappers == now.mappers
+      }
+    }
+  }
 }
 
 fn Project.map(edit self, ground: SquareId, mapper: Volunteer) {
