@@ -11,14 +11,21 @@ expect Volunteer.read(each("\u{200b}", " \u{feff} \u{2800}", "\u{202e}xer", "\u{
 const direction_marks =
   "\u{200e}\u{200f}\u{61c}\u{202a}\u{202b}\u{202c}\u{2066}\u{2067}\u{2068}\u{2069}"
 
-test "a direction mark never changes who a name is, or whether it's a name" (drawn: Text) {
-  for typed in [drawn[..], "", " ", "Zoe\u{308} I\u{307}pek", "زوي", "שרה כהן"] {
-    for (at, _) in unicode.char_indices("{typed}.") {
-      for mark in direction_marks.chars {
-        expect Volunteer.read("{typed[..at]}{mark}{typed[at..]}") == Volunteer.read(typed)
-      }
-    }
-  }
+fn check_marks_between(before: Str, after: Str) {
+  unmarked = Volunteer.read("{before}{after}")
+  for mark in direction_marks.chars { expect Volunteer.read("{before}{mark}{after}") == unmarked }
+}
+
+test "a direction mark never changes who a name is, or whether it's a name" (
+  before: Text,
+  after: Text,
+) {
+  check_marks_between(before, after)
+}
+
+test "a direction mark changes nothing at any place in a name, even before an accent" {
+  typed = each("", " ", "Zoe\u{308} I\u{307}pek", "زوي", "שרה כהן")
+  for (at, _) in unicode.char_indices("{typed}.") { check_marks_between(typed[..at], typed[at..]) }
 }
 
 test "a character that can't be seen makes no new volunteer, wherever it is" {
