@@ -206,8 +206,8 @@ tested, and someone who is logged under two different names can approve their ow
   else, since nothing is reserved.
 - Everyone gets as many different squares as were asked for, or else every job that they could do,
   apart from rechecks. Which squares come first, and sharing them out, is only tested.
-- With a count of 0, the steps that `suggest` takes are limited by the volunteers' names alone,
-  however many squares there are. The time of the rest of the report is only tested.
+- With a count of 0, `suggest` doesn't list the squares or tally their areas. The time that this
+  saves is only tested.
 
 ## What's checked at run time
 The proofs are about calls that return, and don't rule out a panic.

@@ -1,9 +1,9 @@
 // Which squares each volunteer should take next.
-import cost
 import ./grid { SquareId }
 import ./project { Project, has_no_repeats, is_listed }
 import ./rechecks { Rechecks, has_due_approver }
 import ./square { Square }
+import ./tally { Tally }
 import ./volunteer { Volunteer }
 
 // The lowest rank is offered first. Beginners start on empty squares, and reviewers are asked to
@@ -64,10 +64,8 @@ pub fn suggest(project: Project, volunteers: [Volunteer], count: Size) -> List<P
     }
   }
 
-  // Asking for nothing takes no time for the squares, however many there are.
-  claim if count == 0 {
-    cost.steps() <= 10 + volunteers.sum(each => 10 + each.name.size)
-  }
+  // Asking for nothing doesn't list the squares, or add up their areas.
+  claim if count == 0 { Project.squares never called and Tally.new never called }
 
   if count == 0 {
     return volunteers.map(volunteer => Plan { volunteer, tasks: [] })
