@@ -976,3 +976,215 @@ test "a name that the log couldn't hold is refused in the setup and by next" wit
     }
   })
 }
+
+test "a verdict that breaks several rules is refused for the first of them" with scenarios {
+  input = """
+    mapped A1 by Rex
+    mapped A1 by Ann
+    approved A1 by Ann
+    reset A1
+    approved A1 by Rex
+    mapped A1 by Bo
+    approved A1 by Ann
+    approved A1 by Rex
+    confirmed A1 by Rex
+    approved A1 by Sue
+    approved A1 by Rex
+    confirmed A1 by Rex
+    confirmed A1 by Uma
+    confirmed A1 by Rex
+    confirmed A1 by Sue
+    rejected A1 by Rex
+    """
+  stdout = """
+    square  status    imagery                   approved by  confirmed by  mapped by
+    A1      rejected  2023-02-07T10:00:00.000Z  -            -             bo
+    B1      unmapped  2023-02-07T10:00:00.000Z  -            -             -
+
+    """
+  stderr = """
+    line 3 refused: they mapped that square, or one that it was split from
+    line 5 refused: that square has to be mapped first
+    line 7 refused: they aren't qualified to review
+    line 8 refused: they mapped that square, or one that it was split from
+    line 9 refused: that square has to be approved first
+    line 11 refused: that square is already approved
+    line 12 refused: they mapped that square, or one that it was split from
+    line 14 refused: that square is already confirmed
+    line 15 refused: they gave that square's approval
+
+    """
+  rules = Rules { approvals_to_promote: 2, overturns_to_demote: 2 }
+  with_project("A1:B1", "Rex Sue Uma", rules, () => {
+    expect run_command("squares setup -", input) == CommandResult { stdout, stderr }
+  })
+}
+
+test "shares that are just at their limits cost nobody their standing" with scenarios {
+  input = """
+    mapped A1 by Ann
+    mapped B1 by Ann
+    mapped C1 by Ann
+    mapped D1 by Ann
+    approved A1 by Rex
+    approved B1 by Rex
+    approved C1 by Rex
+    approved D1 by Rex
+    rejected A1 by Sue
+    """
+  stdout = """
+    status             area  squares
+    trusted          37.50%        3
+      confirmed       0.00%        0
+    awaiting review   0.00%        0
+    rejected         12.50%        1
+    outdated          0.00%        0
+    unmapped         50.00%        4
+
+    volunteer  standing  approved  rejected  overturned  demoted  confirmed  next
+    ann        reviewer         3         1      0 of 0        0          -  -
+    rex        reviewer         0         0      1 of 4        0      0.00%  -
+    sue        reviewer         0         0      0 of 0        0          -  -
+
+    """
+  rules = Rules {
+    approvals_to_promote: 2,
+    overturns_to_demote: 1,
+    max_overturned_percent: 25,
+    max_rejected_percent: 25,
+  }
+
+  with_project("A1:D2", "Rex Sue", rules, () => {
+    expect run_command("report setup - -n 0", input) == CommandResult { stdout }
+  })
+}
+
+test "a reviewer who goes over the limit is demoted, and can come back" with scenarios {
+  input = """
+    mapped A1 by Ann
+    mapped B1 by Ann
+    mapped C1 by Ann
+    mapped D1 by Ann
+    approved A1 by Rex
+    approved B1 by Rex
+    approved C1 by Rex
+    approved D1 by Rex
+    rejected A1 by Sue
+    rejected B1 by Sue
+    mapped A2 by Rex
+    mapped B2 by Rex
+    approved A2 by Sue
+    approved B2 by Sue
+    approved C1 by Rex
+    """
+  stdout = """
+    status             area  squares
+    trusted          37.50%        3
+      confirmed       0.00%        0
+    awaiting review  12.50%        1
+    rejected         25.00%        2
+    outdated          0.00%        0
+    unmapped         25.00%        2
+
+    volunteer  standing  approved  rejected  overturned  demoted  confirmed  next
+    ann        mapper           1         2      0 of 0        0          -  fix B1
+    rex        reviewer         2         0      0 of 1        1      0.00%  review D1
+    sue        reviewer         0         0      0 of 2        0      0.00%  map C2
+
+    """
+  rules = Rules {
+    approvals_to_promote: 2,
+    overturns_to_demote: 1,
+    max_overturned_percent: 25,
+    max_rejected_percent: 25,
+  }
+
+  with_project("A1:D2", "Rex Sue", rules, () => {
+    expect run_command("report setup - -n 1", input) == CommandResult { stdout }
+  })
+}
+
+test "the tiniest unconfirmed square shows in the shares, and is rechecked" with scenarios {
+  var input = "mapped A1 by Ann\napproved A1 by Rex\n", gap = "A1"
+  for _ in 0..40 {
+    input.add("split {gap}\n")
+    for quarter in ["ne", "sw", "se"] { input.add("confirmed {gap}.{quarter} by Sue\n") }
+    gap.add(".nw")
+  }
+
+  stdout = """
+    status              area  squares
+    trusted          100.00%      121
+      confirmed       99.99%      120
+    awaiting review    0.00%        0
+    rejected           0.00%        0
+    outdated           0.00%        0
+    unmapped           0.00%        0
+
+    volunteer  standing  approved  rejected  overturned  demoted  confirmed  next
+    ann        mapper           1         0      0 of 0        0          -  nothing to do
+    rex        reviewer         0         0      0 of 1        0     99.99%  nothing to do
+    sue        reviewer         0         0    0 of 120        0          -  recheck {gap}
+
+    """
+  rules = Rules { approvals_to_promote: 2, overturns_to_demote: 2, recheck_percent: 100 }
+  with_project("A1", "Rex Sue", rules, () => {
+    expect run_command("report setup - -n 1", input) == CommandResult { stdout }
+  })
+}
+
+test "rechecks come after one's own fix, and before a review that's shared" with scenarios {
+  input = """
+    mapped A1 by Ann
+    approved A1 by Rex
+    mapped B1 by Ann
+    mapped E1 by Ann
+    approved E1 by Rex
+    mapped D1 by Sue
+    rejected D1 by Uma
+    mapped F1 by Ann
+    imagery F1 taken 2023-02-21T09:00:00Z
+    """
+  stdout = """
+    rex  review B1, update F1, map C1, fix D1
+    sue  fix D1, recheck E1, recheck A1, review B1
+    dee  map C1, update F1, fix D1
+
+    """
+  rules = Rules { approvals_to_promote: 9, overturns_to_demote: 2, recheck_percent: 100 }
+  with_project("A1:F1", "Rex Sue Uma", rules, () => {
+    expect run_command("next setup - Rex Sue Dee SUE -n 4", input) == CommandResult { stdout }
+  })
+}
+
+test "the files may vary in case, spacing, line ends, time zones and corners" with scenarios {
+  lines = [
+    "# Tuesday",
+    "",
+    "mapped a1 by ANN   Lee",
+    "approved A1 by Rex # fine",
+    "mapped B1 by Bo",
+    "imagery A1 taken 2023-02-07T13:00:00+03:00",
+    "imagery b1.SE taken 2023-02-07T06:00:00-05:00",
+  ]
+  stdout = """
+    square  status    imagery                   approved by  confirmed by  mapped by
+    A1      trusted   2023-02-07T10:00:00.000Z  rex          -             ann lee
+    B1      outdated  2023-02-07T10:00:00.000Z  -            -             bo
+
+    """
+  stderr = "line 6 refused: that imagery is no newer than what came before\n"
+  with_tool(() => {
+    write_file("setup", setup_of(["B1:A1", "B1"]))
+    write_file("log", lines.join("\r\n"))
+    expect run_command("squares setup log") == CommandResult { stdout, stderr }
+  })
+}
+
+test "a misspelled rule is named" with scenarios {
+  with_tool(() => {
+    write_file("setup", setup.replace("max_rejected", "max_rejekted"))
+    run = run_command("report setup -")
+    expect run.exit_code == 1 and run.stdout == "" and run.stderr.contains("max_rejekted_percent")
+  })
+}
