@@ -212,10 +212,9 @@ pub fn Project.refusal(self, event: Event) -> Refusal? {
       none
     }
     :split(id) | :reset(id) => @why_not_current(id)
-    :approved(id, reviewer) => @review_refusal(id, reviewer) else @first_look_refusal(id, reviewer)
-    :confirmed(id, reviewer) =>
-      @review_refusal(id, reviewer) else @second_look_refusal(id, reviewer)
-    :rejected(id, reviewer) => @review_refusal(id, reviewer)
+    :approved(id, reviewer) => @verdict_refusal(:approve, id, reviewer)
+    :confirmed(id, reviewer) => @verdict_refusal(:confirm, id, reviewer)
+    :rejected(id, reviewer) => @verdict_refusal(:reject, id, reviewer)
     :imagery(_, taken) if @is_future(taken) => :future_imagery
     :imagery(region, _) if not @touches(region) => :outside_area
     :imagery(region, taken) => if @is_newer_anywhere(region, taken) { none } else { :old_imagery }
@@ -231,27 +230,33 @@ fn Project.why_not_current(self, id: SquareId) -> Refusal? {
   if tiling.has_existed(id.quarters) { :already_split } else { :no_such_square }
 }
 
-// A mapper can't reject their own square either, since that could demote its reviewer. A reset
-// lifts that bar, but not the one on approving or confirming it.
-fn Project.review_refusal(self, id: SquareId, reviewer: Volunteer) -> Refusal? {
+type Verdict = approve | confirm | reject
+
+// If several reasons apply, the first is given: the place, then what bars this person from every
+// verdict, then the square's state, and last what bars them just from approving or confirming.
+fn Project.verdict_refusal(self, verdict: Verdict, id: SquareId, reviewer: Volunteer) -> Refusal? {
   square = @square(id) else return @why_not_current(id)
+
+  // A mapper can't even reject their own square, since that could demote its reviewer.
   if square.has_tracing_by(reviewer) { return :own_work }
   if not @roster.is_qualified(reviewer) { return :not_qualified }
-  if square.author() is none { :nothing_to_judge } else { none }
+  if state_refusal(verdict, square, reviewer) is some(why) { return why }
+
+  // Their tracing was reset, so they may reject. They still can't vouch, since it may come back.
+  if verdict is not :reject and square.has_mapper(reviewer) { :own_work } else { none }
 }
 
-fn Project.first_look_refusal(self, id: SquareId, reviewer: Volunteer) -> Refusal? {
-  square = @square(id) else return @why_not_current(id)
-  if square.status is :approved(_) { return :already_approved }
-  if square.has_mapper(reviewer) { :own_work } else { none }
-}
-
-fn Project.second_look_refusal(self, id: SquareId, reviewer: Volunteer) -> Refusal? {
-  square = @square(id) else return @why_not_current(id)
-  :approved(approval) = square.status else return :not_approved
-  if approval.reviewer == reviewer { return :own_approval }
-  if square.confirmation is not none { return :already_confirmed }
-  if square.has_mapper(reviewer) { :own_work } else { none }
+fn state_refusal(verdict: Verdict, square: Square, reviewer: Volunteer) -> Refusal? {
+  match square.status {
+    :unmapped | :rejected(_) | :outdated => :nothing_to_judge
+    :mapped(_) => if verdict is :confirm { :not_approved } else { none }
+    :approved(approval) => match verdict {
+      :approve => :already_approved
+      :confirm if approval.reviewer == reviewer => :own_approval
+      :confirm if square.confirmation is not none => :already_confirmed
+      :confirm | :reject => none
+    }
+  }
 }
 
 fn Project.touches(self, region: Region) -> Bool {
