@@ -7,23 +7,7 @@ import ./standing { Record, Roster, Rules }
 import ./tiling { Tiling, is_mapped_from }
 import ./volunteer { Volunteer }
 
-// What the coordinator decides before any work is done.
-pub data Setup {
-  // The project area is every cell of these blocks, which may overlap.
-  area: List<Block>,
-  imagery_taken: Moment,
-  first_reviewers: List<Volunteer>,
-  rules: Rules,
-} where not area.is_empty(), "the area can't be empty"
-
-pub Setup is Json
-
-const max_cells = 1_000_000  // The owner set this limit, and BadSetup's message repeats it.
-
-pub table BadSetup | message: Str {
-  future_imagery   | "imagery_taken is in the future"
-  too_many_cells   | "the area's blocks add up to more than 1,000,000 cells"
-}
+part project/setup, project/refusals, project/listing
 
 pub type Event =
   | mapped(SquareId, Volunteer)
@@ -33,21 +17,6 @@ pub type Event =
   | confirmed(SquareId, Volunteer)
   | rejected(SquareId, Volunteer)
   | imagery(Region, Moment)
-
-pub table Refusal   | message: Str {
-  outside_area      | "that's outside the project area"
-  no_such_square    | "no split has made that square"
-  already_split     | "that square has been split"
-  not_qualified     | "they aren't qualified to review"
-  own_work          | "they mapped that square, or one that it was split from"
-  nothing_to_judge  | "that square has to be mapped first"
-  already_approved  | "that square is already approved"
-  not_approved      | "that square has to be approved first"
-  own_approval      | "they gave that square's approval"
-  already_confirmed | "that square is already confirmed"
-  future_imagery    | "that time is in the future"
-  old_imagery       | "that imagery is no newer than what came before"
-}
 
 pub type Project {
   pub readonly cells: Map<Cell, Tiling>,
@@ -94,90 +63,6 @@ pub proof fn approved_is_at_most_pieces(project: Project, volunteer: Volunteer) 
   at_most_one_for_each_piece(credits, project.pieces_of(volunteer))
 }
 
-// Takes the present time from its caller. It may fail with a BadSetup.
-pub fn Project.new(setup: Setup, present: Moment) -> Project {
-  claim fails == (setup.imagery_taken > present or cells_named(setup.area) > 1_000_000)
-  claim if succeeds { result.present == present and result.has_no_future_imagery() }
-  claim if succeeds {
-    every cell: Cell {
-      result.cells.has(cell) == setup.area.any(block => block.has(cell))
-    }
-  }
-
-  claim every id: SquareId {
-    if succeeds and result.square(id) is some(square) {
-      square.status is :unmapped and square.mappers.is_empty()
-    }
-  }
-
-  claim if succeeds {
-    every id: SquareId {
-      every date: Moment {
-        result.has_imagery(id, date) == (result.cells.has(id.cell) and date <= setup.imagery_taken)
-      }
-    }
-  }
-
-  claim if succeeds { result.roster.rules == setup.rules }
-  claim if succeeds {
-    every volunteer: Volunteer {
-      is_appointed = setup.first_reviewers.has(volunteer)
-      result.roster.is_qualified(volunteer) == is_appointed
-        and result.roster.record_of(volunteer) == Record { is_appointed }
-        and result.pieces_of(volunteer) == 0
-    }
-  }
-
-  if setup.imagery_taken > present { fail BadSetup.future_imagery }
-  if not is_within_limit(setup.area) { fail BadSetup.too_many_cells }
-
-  var cells = Map<Cell, Tiling>()
-  fresh = Tiling.new(setup.imagery_taken)
-  for at, block in setup.area {
-    // Without this and the next, the proof of the area is slow, and a small edit can lose it.
-    invariant every cell: Cell {
-      cells.has(cell) == setup.area[..at].any(each => each.has(cell))
-    }
-
-    invariant every _, tiling in cells { identical(tiling, fresh) }
-
-    spec earlier = cells
-    added = block.cells()
-    for done, cell in added {
-      // It has the earlier blocks, and this one so far.
-      invariant every other: Cell {
-        cells.has(other) == (earlier.has(other) or added[..done].has(other))
-      }
-
-      invariant every _, tiling in cells { identical(tiling, fresh) }
-
-      cells[cell] = fresh
-    }
-  }
-
-  // No ground is in anyone's piece yet.
-  prove every _, tiling in cells {
-    every _, square in tiling.squares { square.mappers.is_empty() }
-  }
-
-  // This shows that there's at least one cell.
-  prove setup.area[0].has(setup.area[0].first) and cells.has(setup.area[0].first)
-  Project { cells, roster: Roster.new(setup.rules, setup.first_reviewers), present }
-}
-
-// It lists no cells, so even a vast block is refused at once.
-fn is_within_limit(area: [Block]) -> Bool {
-  claim result == (cells_named(area) <= max_cells)
-
-  var room: Size = max_cells
-  for block in area {
-    if not block.has_at_most(room) { return false }
-    room -= block.width() * block.height()
-  }
-
-  true
-}
-
 // The library reads no clock, so a caller that keeps running gives the time again as it goes on.
 // An earlier time is taken too, since it may correct a wrong one.
 pub fn Project.set_present(edit self, present: Moment) {
@@ -203,61 +88,8 @@ pub fn Project.imagery_of(self, id: SquareId) -> Moment? {
   (try @cells.get(id.cell)).imagery.date_of(id.quarters)
 }
 
-// Says why `apply` would refuse this event, or returns none if it would accept it.
-pub fn Project.refusal(self, event: Event) -> Refusal? {
-  match event {
-    :mapped(id, _) => if @why_not_current(id) is some(why) and why != :already_split {
-      why
-    } else {
-      none
-    }
-    :split(id) | :reset(id) => @why_not_current(id)
-    :approved(id, reviewer) => @verdict_refusal(:approve, id, reviewer)
-    :confirmed(id, reviewer) => @verdict_refusal(:confirm, id, reviewer)
-    :rejected(id, reviewer) => @verdict_refusal(:reject, id, reviewer)
-    :imagery(_, taken) if @is_future(taken) => :future_imagery
-    :imagery(region, _) if not @touches(region) => :outside_area
-    :imagery(region, taken) => if @is_newer_anywhere(region, taken) { none } else { :old_imagery }
-  }
-}
-
 // A mistyped year would make all the real imagery after it look old, and keep stale approvals.
 pub fn Project.is_future(self, taken: Moment) -> Bool { taken > @present }
-
-fn Project.why_not_current(self, id: SquareId) -> Refusal? {
-  tiling = @cells.get(id.cell) else return :outside_area
-  if tiling.squares.has(id.quarters) { return none }
-  if tiling.has_existed(id.quarters) { :already_split } else { :no_such_square }
-}
-
-type Verdict = approve | confirm | reject
-
-// If several reasons apply, the first is given: the place, then what bars this person from every
-// verdict, then the square's state, and last what bars them just from approving or confirming.
-fn Project.verdict_refusal(self, verdict: Verdict, id: SquareId, reviewer: Volunteer) -> Refusal? {
-  square = @square(id) else return @why_not_current(id)
-
-  // A mapper can't even reject their own square, since that could demote its reviewer.
-  if square.has_tracing_by(reviewer) { return :own_work }
-  if not @roster.is_qualified(reviewer) { return :not_qualified }
-  if state_refusal(verdict, square, reviewer) is some(why) { return why }
-
-  // Their tracing was reset, so they may reject. They still can't vouch, since it may come back.
-  if verdict is not :reject and square.has_mapper(reviewer) { :own_work } else { none }
-}
-
-fn state_refusal(verdict: Verdict, square: Square, reviewer: Volunteer) -> Refusal? {
-  match square.status {
-    :unmapped | :rejected(_) | :outdated => :nothing_to_judge
-    :mapped(_) => if verdict is :confirm { :not_approved } else { none }
-    :approved(approval) => match verdict {
-      :approve => :already_approved
-      :confirm if approval.reviewer == reviewer => :own_approval
-      :confirm if square.confirmation is not none => :already_confirmed
-      :confirm | :reject => none
-    }
-  }
-}
 
 fn Project.touches(self, region: Region) -> Bool {
   match region {
@@ -750,65 +582,7 @@ pub fn Project.replay(edit self, events: [Event]) -> List<Refusal?> {
   refusals
 }
 
-// Lists the current squares row by row, and within a cell in the order of their quarters.
-pub fn Project.squares(self) -> List<(SquareId, read Square)> {
-  claim every entry in result { @square(entry.0) == entry.1 }
-  claim every id: SquareId {
-    if @square(id) is not none { is_listed(result, id) }
-  }
-
-  claim has_no_repeats(result)
-
-  var squares = List<(SquareId, read Square)>()
-  for cell, tiling in @cells {
-    invariant every entry in squares { not _rest.has(entry.0.cell) }
-    invariant every id: SquareId {
-      if @square(id) is not none and not _rest.has(id.cell) { is_listed(squares, id) }
-    }
-
-    invariant has_no_repeats(squares)
-
-    spec earlier = squares
-    for quarters, square in tiling.squares {
-      invariant every entry in squares {
-        is_listed(earlier, entry.0) or (entry.0.cell == cell and not _rest.has(entry.0.quarters))
-      }
-
-      invariant every entry in earlier { is_listed(squares, entry.0) }
-      invariant every id: SquareId {
-        if @square(id) is not none and id.cell == cell and not _rest.has(id.quarters) {
-          is_listed(squares, id)
-        }
-      }
-
-      invariant has_no_repeats(squares)
-
-      squares.push((SquareId { cell, quarters }, square))
-    }
-  }
-
-  squares.sort_by(((id, _)) => (id.cell.row, id.cell.column, id.quarters.map(each => Int(each))))
-  squares
-}
-
 // The rest are the terms that the claims use.
-
-pub spec fn is_listed(squares: [(SquareId, read Square)], id: SquareId) -> Bool {
-  any entry in squares { entry.0 == id }
-}
-
-pub spec fn has_no_repeats(squares: [(SquareId, read Square)]) -> Bool {
-  every later in 0..squares.size {
-    every earlier in 0..later { squares[earlier].0 != squares[later].0 }
-  }
-}
-
-// A cell counts once for each block that has it.
-spec fn cells_named(blocks: [Block]) -> Int {
-  blocks.sum(block => {
-    (block.last.column - block.first.column + 1) * (block.last.row - block.first.row + 1)
-  })
-}
 
 spec fn is_within(inner: SquareId, outer: SquareId) -> Bool {
   inner.cell == outer.cell and outer.quarters.is_prefix_of(inner.quarters)
