@@ -7,7 +7,7 @@ import ./standing { Record, Roster, Rules }
 import ./tiling { Tiling, is_mapped_from }
 import ./volunteer { Volunteer }
 
-part project/setup, project/refusals, project/listing
+part project/setup, project/refusals, project/mapping, project/pictures, project/listing
 
 pub type Event =
   | mapped(SquareId, Volunteer)
@@ -78,52 +78,6 @@ pub fn Project.square(self, id: SquareId) -> read Square? {
 
 // Counts the pieces of a volunteer's work, whether or not they've been approved.
 pub fn Project.pieces_of(self, volunteer: Volunteer) -> Size { @pieces.get(volunteer) else 0 }
-
-// Every spot of this ground has pictures from this time or later. It needn't be a current square.
-pub fn Project.imagery_of(self, id: SquareId) -> Moment? {
-  claim every date: Moment {
-    @has_imagery(id, date) == (result is some(taken) and date <= taken)
-  }
-
-  (try @cells.get(id.cell)).imagery.date_of(id.quarters)
-}
-
-// A mistyped year would make all the real imagery after it look old, and keep stale approvals.
-pub fn Project.is_future(self, taken: Moment) -> Bool { taken > @present }
-
-fn Project.touches(self, region: Region) -> Bool {
-  match region {
-    :square(id) => @cells.has(id.cell)
-    :block(block) => not @cells_in(block).is_empty()
-  }
-}
-
-fn Project.is_newer_anywhere(self, region: Region, taken: Moment) -> Bool {
-  claim result == @has_older_spot(region, taken)
-
-  match region {
-    :square(id) => @is_older(id, taken)
-    :block(block) => @cells_in(block).any(cell => @is_older(SquareId { cell }, taken))
-  }
-}
-
-// Ground is as old as its oldest spot, so one date answers for all of its parts.
-fn Project.is_older(self, id: SquareId, taken: Moment) -> Bool {
-  claim result == (@cells.has(id.cell) and not @has_imagery(id, taken))
-
-  @imagery_of(id) is some(date) and date < taken
-}
-
-// Either the block or the area may be far larger than the other, so this searches the smaller.
-fn Project.cells_in(self, block: Block) -> List<Cell> {
-  claim every cell: Cell { result.has(cell) == (@cells.has(cell) and block.has(cell)) }
-
-  if block.has_at_most(@cells.size) {
-    block.cells().filter(cell => @cells.has(cell))
-  } else {
-    @cells.keys().filter(cell => block.has(cell))
-  }
-}
 
 // Takes the next event of the log, or fails with a Refusal.
 pub fn Project.apply(edit self, event: Event) {
@@ -383,51 +337,6 @@ pub fn Project.apply(edit self, event: Event) {
   }
 }
 
-fn Project.map(edit self, ground: SquareId, mapper: Volunteer) {
-  proved require @refusal(:mapped(ground, mapper)) is none
-  claim counts_pieces(old self, ground, mapper, self)
-  claim @has_same_imagery(old self)
-  claim @roster.has_same_records((old self).roster)
-  claim every id: SquareId {
-    if (old self).square(id) is some(was) and is_within(id, ground) {
-      @square(id) is some(now) and is_mapped_from(now, was, mapper, (old self).pieces_of(mapper))
-    } else {
-      @square(id) == (old self).square(id)
-    }
-  }
-
-  new_piece = @pieces_of(mapper)
-  prove every quarters, square in @cells[ground.cell].squares {
-    @square(SquareId { cell: ground.cell, quarters }) == square
-  }
-
-  is_new = @cells[ground.cell].map(ground.quarters, mapper, new_piece)
-  prove is_new == (old self).has_new_ground(mapper, ground)
-  if is_new { @pieces[mapper] = new_piece + 1 }
-  @roster.enroll(mapper)
-  @last_worked[mapper] = ground.cell
-}
-
-fn Project.reset(edit self, id: SquareId) {
-  proved require @refusal(:reset(id)) is none
-  claim follows_reset(old self, id, self)
-
-  @cells[id.cell].change(id.quarters, square => square.reset())
-}
-
-fn Project.cover_block(edit self, block: Block, taken: Moment) {
-  claim every id: SquareId { @follows_cover(old self, id, taken, block.has(id.cell)) }
-
-  shown = @cells_in(block)
-  for at, cell in shown {
-    invariant every id: SquareId {
-      @follows_cover(old self, id, taken, shown[..at].has(id.cell))
-    }
-
-    @cells[cell].add_imagery([], taken)
-  }
-}
-
 fn Project.approve(edit self, id: SquareId, reviewer: Volunteer) {
   proved require @refusal(:approved(id, reviewer)) is none
   claim scores_approval(old self, id, reviewer, self)
@@ -592,77 +501,6 @@ spec fn overlap(one: SquareId, other: SquareId) -> Bool {
   is_within(one, other) or is_within(other, one)
 }
 
-spec fn covers(region: Region, id: SquareId) -> Bool {
-  match region {
-    :square(outer) => is_within(id, outer)
-    :block(block) => block.has(id.cell)
-  }
-}
-
-spec fn shares_ground(region: Region, id: SquareId) -> Bool {
-  covers(region, id) or (region is :square(part) and is_within(part, id))
-}
-
-// Whether all of this ground has pictures from that date or later.
-spec fn Project.has_imagery(self, id: SquareId, date: Moment) -> Bool {
-  @cells.get(id.cell) is some(tiling) and tiling.imagery.covers(id.quarters, date)
-}
-
-spec fn Project.has_same_imagery(self, before: Project) -> Bool {
-  every id: SquareId {
-    every date: Moment { @has_imagery(id, date) == before.has_imagery(id, date) }
-  }
-}
-
-spec fn Project.has_no_future_imagery(self) -> Bool {
-  every id: SquareId {
-    every date: Moment {
-      if @has_imagery(id, date) { date <= @present }
-    }
-  }
-}
-
-// Whether a picture shows some of this square, and is newer there than the pictures so far.
-spec fn Project.is_newer(self, region: Region, taken: Moment, id: SquareId) -> Bool {
-  (covers(region, id) and not @has_imagery(id, taken))
-    or (region is :square(part) and is_within(part, id) and not @has_imagery(part, taken))
-}
-
-// Whether some ground of the area, however small, is in this region and has only older pictures.
-spec fn Project.has_older_spot(self, region: Region, taken: Moment) -> Bool {
-  opaque
-  any id: SquareId {
-    @cells.has(id.cell) and covers(region, id) and not @has_imagery(id, taken)
-  }
-}
-
-// What a picture of whole cells leaves of this ground, which it may or may not show.
-spec fn Project.follows_cover(
-  self,
-  before: Project,
-  id: SquareId,
-  taken: Moment,
-  is_shown: Bool,
-) -> Bool {
-  is_outdated = is_shown and not before.has_imagery(id, taken)
-  @square(id) == before.square(id).map(was => if is_outdated { was.outdated() } else { was })
-    and every date: Moment {
-      @has_imagery(id, date)
-        == (before.has_imagery(id, date)
-          or (is_shown and before.cells.has(id.cell) and date <= taken))
-    }
-}
-
-// The other squares, the imagery's dates, and everyone's record and last square are as they were.
-spec fn follows_reset(before: Project, id: SquareId, after: Project) -> Bool {
-  before.square(id) is some(was)
-    and after.square(id) is some(now)
-    and now.is_reset_from(was)
-    and after.has_same_imagery(before)
-    and identical(after, Project { ..before, cells: after.cells })
-    and every other: SquareId { other == id or after.square(other) == before.square(other) }
-}
-
 // Whether the square has work that's trusted, or that an approval could make trusted.
 spec fn is_traced(square: Square) -> Bool { square.status is :mapped(_) | :approved(_) }
 
@@ -698,13 +536,6 @@ spec fn is_self_approval(earlier: Event, later: Event) -> Bool {
     and overlap(mapped, approved)
 }
 
-// Whether every current square on this ground has the volunteer as one of its mappers.
-spec fn Project.is_barred(self, volunteer: Volunteer, ground: SquareId) -> Bool {
-  every id: SquareId {
-    if overlap(id, ground) and @square(id) is some(square) { square.has_mapper(volunteer) }
-  }
-}
-
 spec fn Project.is_approved_by(self, id: SquareId, reviewer: Volunteer) -> Bool {
   @square(id) is some(square)
     and square.status is :approved(approval)
@@ -715,29 +546,6 @@ spec fn Project.is_confirmed_by(self, id: SquareId, reviewer: Volunteer) -> Bool
   @square(id) is some(square)
     and square.confirmation is some(confirmation)
     and confirmation.reviewer == reviewer
-}
-
-spec fn counts_pieces(
-  before: Project,
-  ground: SquareId,
-  mapper: Volunteer,
-  after: Project,
-) -> Bool {
-  every volunteer: Volunteer {
-    is_new = volunteer == mapper and before.has_new_ground(mapper, ground)
-    after.pieces_of(volunteer) == before.pieces_of(volunteer) + if is_new { 1 } else { 0 }
-  }
-}
-
-spec fn Project.has_new_ground(self, volunteer: Volunteer, ground: SquareId) -> Bool {
-  opaque
-  any id: SquareId {
-    is_within(id, ground) and @square(id) is some(square) and not square.has_mapper(volunteer)
-  }
-}
-
-spec fn Project.piece_at(self, id: SquareId, volunteer: Volunteer) -> Piece? {
-  (try @square_at(id.cell, id.quarters)).piece_of(volunteer)
 }
 
 spec fn Project.square_at(self, cell: Cell, quarters: [Quarter]) -> Square? {
