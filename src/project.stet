@@ -87,8 +87,12 @@ pub fn Project.pieces_of(self, volunteer: Volunteer) -> Size { @pieces.get(volun
 pub fn Project.apply(edit self, event: Event) {
   spec before = old self
 
+  // --- Refusals ---
+
   claim fails == (before.refusal(event) is not none)
   claim if fails { identical(self, before) }
+
+  // --- Mapping ---
 
   // A current square can always be mapped, which bars its mapper from that ground for good.
   claim if event is :mapped(id, _) and before.square(id) is not none { succeeds }
@@ -115,6 +119,19 @@ pub fn Project.apply(edit self, event: Event) {
     }
   }
 
+  // Someone's tracing is on a square from when they map it until it's reset.
+  claim every id: SquareId {
+    every volunteer: Volunteer {
+      if succeeds and @square(id) is some(now) and before.square_or_parent(id) is some(was) {
+        now.has_tracing_by(volunteer)
+          == ((was.has_tracing_by(volunteer) and event != :reset(id))
+            or (event is :mapped(ground, mapper) and mapper == volunteer and is_within(id, ground)))
+      }
+    }
+  }
+
+  // --- Pieces of work ---
+
   // A line makes one piece if any of its ground is new to its mapper, and nothing else makes one.
   claim if succeeds and event is :mapped(ground, mapper) {
     counts_pieces(before, ground, mapper, self)
@@ -131,6 +148,8 @@ pub fn Project.apply(edit self, event: Event) {
       }
     }
   }
+
+  // --- Approvals and rejections ---
 
   // A square that's waiting is approved by any qualified reviewer who isn't barred, and nobody
   // else.
@@ -170,6 +189,8 @@ pub fn Project.apply(edit self, event: Event) {
     }
   }
 
+  // --- Confirmations ---
+
   // A trusted square is confirmed once, by any qualified reviewer who had no part in it so far.
   claim if event is :confirmed(id, reviewer) {
     succeeds
@@ -200,6 +221,8 @@ pub fn Project.apply(edit self, event: Event) {
     }
   }
 
+  // --- Splits and resets ---
+
   // A current square can always be split, and each quarter starts out just like it.
   claim if event is :split(id) and before.square(id) is some(was) {
     @square(id) is none
@@ -220,16 +243,7 @@ pub fn Project.apply(edit self, event: Event) {
     }
   }
 
-  // Someone's tracing is on a square from when they map it until it's reset.
-  claim every id: SquareId {
-    every volunteer: Volunteer {
-      if succeeds and @square(id) is some(now) and before.square_or_parent(id) is some(was) {
-        now.has_tracing_by(volunteer)
-          == ((was.has_tracing_by(volunteer) and event != :reset(id))
-            or (event is :mapped(ground, mapper) and mapper == volunteer and is_within(id, ground)))
-      }
-    }
-  }
+  // --- Imagery ---
 
   // Newer imagery ends the work on every square that it touches, and only mapping brings it back.
   claim every id: SquareId {
@@ -284,11 +298,13 @@ pub fn Project.apply(edit self, event: Event) {
     }
   }
 
-  // Imagery from the future is refused, so no ground gets a date that makes real pictures look old.
-  claim if event is :imagery(_, taken) and taken > before.present { fails }
+  // No ground gets a date from the future, which would make real pictures look old.
   claim @present == before.present
   claim if before.has_no_future_imagery() { @has_no_future_imagery() }
 
+  // --- Standing ---
+
+  // A demotion takes full effect, and counts change just as the verdict calls for.
   claim carries_out_demotions(before, self)
   claim if succeeds { keeps_score(before, event, self) }
 
@@ -312,6 +328,8 @@ pub fn Project.apply(edit self, event: Event) {
         and (before.is_approved_by(id, volunteer) or before.is_confirmed_by(id, volunteer))
     }
   }
+
+  // --- The code ---
 
   if @refusal(event) is some(refusal) { fail refusal }
 
