@@ -1,20 +1,40 @@
-// These tests run the real main on a simulated machine, with the files in example/.
+// These tests run the real main on a simulated machine.
 import json
 import server/scenarios { CommandResult, run_command, write_file }
 import ./model
-import ./standing { Rules }
 
-const setup: Str = embed "../example/setup.json"
-const log: Str = embed "../example/log.txt"
+const example_setup: Str = embed "../example/setup.json"
+const example_log: Str = embed "../example/log.txt"
 
-const refusals = """
+const example_refusals = """
   line 11 refused: they mapped that square, or one that it was split from
   line 23 refused: they aren't qualified to review
 
   """
 
-fn with_tool(scene: fn()) {
-  scenarios.run(main, autostart: false, files: [("setup", setup), ("log", log)], scene)
+const usual_rules =
+  `"approvals_to_promote": 3, "max_rejected_percent": 40, "overturns_to_demote": 2`
+
+// The machine has this text in the file `setup`, and the example's log in `log`.
+fn with_setup(setup: Str, scene: fn()) {
+  scenarios.run(main, autostart: false, files: [("setup", setup), ("log", example_log)], scene)
+}
+
+// Writes a setup from text, so that any part of it can be wrong or oddly spelled. The area's
+// blocks have spaces between them, and the reviewers have commas.
+fn with_project(
+  area: Str = "A1:B2",
+  rules: Str = usual_rules,
+  reviewers: Str = "Rex, Sue",
+  taken: Str = "2023-02-07T10:00:00Z",
+  scene: fn(),
+) {
+  setup = """
+    \{"area": {json.encode(area.words().list())}, "imagery_taken": "{taken}",
+     "first_reviewers": {json.encode(reviewers.split(',').map(name => name.trim()))},
+     "rules": \{{rules}}}
+    """
+  with_setup(setup, scene)
 }
 
 test "the example's report" with scenarios {
@@ -35,8 +55,8 @@ test "the example's report" with scenarios {
     sue        reviewer         0         0      0 of 3        0      0.00%  review B2.ne, review B2.sw, review B2.se
 
     """
-  with_tool(() => {
-    expect run_command("report setup log") == CommandResult { stdout, stderr: refusals }
+  with_setup(example_setup, () => {
+    expect run_command("report setup log") == CommandResult { stdout, stderr: example_refusals }
   })
 }
 
@@ -58,37 +78,20 @@ test "the example's squares" with scenarios {
     B3      unmapped         2023-02-07T10:00:00.000Z  -            -             -
 
     """
-  with_tool(() => {
-    expect run_command("squares setup log") == CommandResult { stdout, stderr: refusals }
+  with_setup(example_setup, () => {
+    expect run_command("squares setup log") == CommandResult { stdout, stderr: example_refusals }
   })
 }
 
 test "the report on a long random log is the model's" with scenarios {
   set_time_limit(120s)
   sample = model.sample(u64(each(0..10)))
-  with_tool(() => {
-    write_file("setup", sample.setup)
+  with_setup(sample.setup, () => {
     run = run_command("report setup -", input: sample.log)
     expect run.exit_code == 0
     expect model.unaligned(run.stdout) == sample.report
     expect run.stderr.lines().map(line => copy line.cut(':').0)
       == sample.refused_lines.map(number => "line {number} refused")
-  })
-}
-
-// Three approved pieces of work promote, and two overturns demote.
-fn setup_of(area: [Text]) -> Text {
-  """
-    \{"area": {json.encode(area)}, "imagery_taken": "2023-02-07T10:00:00Z",
-     "first_reviewers": ["Rex", "Sue"],
-     "rules": \{"approvals_to_promote": 3, "max_rejected_percent": 40, "overturns_to_demote": 2}}
-    """
-}
-
-fn expect_report(input: Str, expected: CommandResult) {
-  with_tool(() => {
-    write_file("setup", setup_of(["A1:B2"]))
-    expect run_command("report setup - -n 1", input) == expected
   })
 }
 
@@ -120,7 +123,9 @@ test "a square that's split before its review is one piece of work" with scenari
 
     """
   stderr = "line 8 refused: they aren't qualified to review\n"
-  expect_report(input, CommandResult { stdout, stderr })
+  with_project(() => {
+    expect run_command("report setup - -n 1", input) == CommandResult { stdout, stderr }
+  })
 }
 
 test "a square that's mapped again is still one piece for each mapper" with scenarios {
@@ -151,7 +156,9 @@ test "a square that's mapped again is still one piece for each mapper" with scen
     sue        reviewer         0         0      0 of 3        0      0.00%  map B1
 
     """
-  expect_report(input, CommandResult { stdout })
+  with_project(() => {
+    expect run_command("report setup - -n 1", input) == CommandResult { stdout }
+  })
 }
 
 test "each line that maps new ground makes one piece of it" with scenarios {
@@ -184,7 +191,9 @@ test "each line that maps new ground makes one piece of it" with scenarios {
     sue        reviewer         0         0      0 of 2        0          -  review A1.ne
 
     """
-  expect_report(input, CommandResult { stdout })
+  with_project(() => {
+    expect run_command("report setup - -n 1", input) == CommandResult { stdout }
+  })
 }
 
 test "a piece counts until the last of its credits is taken back" with scenarios {
@@ -217,35 +226,36 @@ test "a piece counts until the last of its credits is taken back" with scenarios
     sue        reviewer         0         0      0 of 1        0      0.00%  review B1.ne
 
     """
-  expect_report(input, CommandResult { stdout })
+  with_project(() => {
+    expect run_command("report setup - -n 1", input) == CommandResult { stdout }
+  })
 }
 
 test "next deals to each person once, including a newcomer" with scenarios {
   stdout = "sue  review B2.ne, review B2.sw\ndee  map A2, map D2\n"
-  with_tool(() => {
+  with_setup(example_setup, () => {
     expect run_command("next setup log Sue Dee sue -n 2")
-      == CommandResult { stdout, stderr: refusals }
+      == CommandResult { stdout, stderr: example_refusals }
     expect run_command("next setup log").exit_code == 2
   })
 }
 
 test "a finished project has nothing to offer" with scenarios {
-  with_tool(() => {
-    write_file("setup", setup.replace(`"A1:D2", "A3:B3"`, `"A1"`))
+  with_project("A1", () => {
     expect run_command("next setup - ann", input: "mapped A1 by ann\napproved A1 by sue")
       == CommandResult { stdout: "ann  nothing to do\n" }
   })
 }
 
 test "asking for no squares doesn't say that the work is done" with scenarios {
-  with_tool(() => {
+  with_setup(example_setup, () => {
     expect run_command("next setup - ann -n 0") == CommandResult { stdout: "ann  -\n" }
   })
 }
 
 test "a character that can't be seen doesn't let a reviewer approve their own work" with scenarios {
   unseen = each("\u{200b}", "\u{ad}", "\u{2060}", "\u{feff}")
-  with_tool(() => {
+  with_setup(example_setup, () => {
     expect run_command(
       "squares setup -",
       input: "mapped A1 by rex{unseen}\napproved A1 by rex",
@@ -268,15 +278,14 @@ test "a # that could be a name's or a comment's stops the report" with scenarios
   remark = "mapped A1 by rex# done\napproved A1 by rex"
   stderr = "square-review: line 1: a # needs a space on both sides to start a comment, "
     + "or on neither to be in a name\n"
-  with_tool(() => {
+  with_setup(example_setup, () => {
     expect run_command("report setup -", input: each(numbered, remark))
       == CommandResult { exit_code: 1, stderr }
   })
 }
 
 test "a mistake in the setup is explained" with scenarios {
-  with_tool(() => {
-    write_file("setup", setup.replace(`"A1:D2", "A3:B3"`, ""))
+  with_project(area: "", () => {
     expect run_command("report setup log")
       == CommandResult { exit_code: 1, stderr: "square-review: setup: the area can't be empty\n" }
   })
@@ -285,22 +294,20 @@ test "a mistake in the setup is explained" with scenarios {
 test "an area of more than a million cells is refused" with scenarios {
   stderr = "square-review: setup: the area's blocks add up to more than 1,000,000 cells\n"
   area = each("A1:A500000 A1:A500001", "A1:XFD1048576", "A1 A1:ZZZZZZZZZZZZZ9223372036854775807")
-  with_tool(() => {
-    write_file("setup", setup_of(area.words().map(name => copy name)))
+  with_project(area, () => {
     expect run_command("report setup -") == CommandResult { exit_code: 1, stderr }
   })
 }
 
 test "blocks that add up to just a million cells are accepted" with scenarios {
   set_time_limit(120s)
-  with_tool(() => {
-    write_file("setup", setup_of(["A1:A500000", "A1:A500000"]))
+  with_project("A1:A500000 A1:A500000", () => {
     expect run_command("next setup - Ann -n 1") == CommandResult { stdout: "ann  map A1\n" }
   })
 }
 
 test "a line that can't be read stops the report" with scenarios {
-  with_tool(() => {
+  with_setup(example_setup, () => {
     expect run_command("report setup -", input: "split A1\r\n\r\nimagery A1 taken today\r\n")
       == CommandResult {
         exit_code: 1,
@@ -310,8 +317,8 @@ test "a line that can't be read stops the report" with scenarios {
 }
 
 test "a log whose lines end in a lone CR stops the report" with scenarios {
-  with_tool(() => {
-    expect run_command("report setup -", input: log.replace("\n", "\r")) == CommandResult {
+  with_setup(example_setup, () => {
+    expect run_command("report setup -", input: example_log.replace("\n", "\r")) == CommandResult {
       exit_code: 1,
       stderr: "square-review: line 1: there's a line break that isn't LF or CR LF\n",
     }
@@ -320,7 +327,7 @@ test "a log whose lines end in a lone CR stops the report" with scenarios {
 
 test "imagery from the future stops the report" with scenarios {
   place = each("A1", "Z99")  // It stops even for ground that's outside the area.
-  with_tool(() => {
+  with_setup(example_setup, () => {
     input = """
       imagery {place} taken 2203-02-21T09:00:00Z
       mapped A1 by Ann
@@ -331,8 +338,11 @@ test "imagery from the future stops the report" with scenarios {
       exit_code: 1,
       stderr: "square-review: line 1: that time is in the future\n",
     }
+  })
+}
 
-    write_file("setup", setup.replace("2023", "2203"))
+test "a setup whose imagery is from the future is refused" with scenarios {
+  with_project(taken: "2203-02-07T10:00:00Z", () => {
     expect run_command("report setup log") == CommandResult {
       exit_code: 1,
       stderr: "square-review: setup: imagery_taken is in the future\n",
@@ -341,18 +351,10 @@ test "imagery from the future stops the report" with scenarios {
 }
 
 test "a file that's missing is named" with scenarios {
-  with_tool(() => {
+  with_setup(example_setup, () => {
     expect run_command(each("report x log", "report setup x"))
       == CommandResult { exit_code: 2, stderr: "square-review: \"x\": no such file or folder\n" }
   })
-}
-
-fn with_project(area: Str, first_reviewers: Str, rules: Rules, scene: fn()) {
-  written = """
-    \{"area": ["{area}"], "imagery_taken": "2023-02-07T10:00:00Z",
-     "first_reviewers": {json.encode(first_reviewers.words().list())}, "rules": {json.encode(rules)}}
-    """
-  scenarios.run(main, autostart: false, files: [("setup", written[..])], scene)
 }
 
 test "the squares say who confirmed them" with scenarios {
@@ -388,8 +390,8 @@ test "the squares say who confirmed them" with scenarios {
     line 12 refused: that square has been split
 
     """
-  rules = Rules { approvals_to_promote: 3, overturns_to_demote: 2 }
-  with_project("A1:B1", "Rex Sue Uma", rules, () => {
+  rules = `"approvals_to_promote": 3, "overturns_to_demote": 2`
+  with_project("A1:B1", rules, "Rex, Sue, Uma", () => {
     expect run_command("squares setup -", input) == CommandResult { stdout, stderr }
   })
 }
@@ -435,16 +437,15 @@ test "only a second, qualified reviewer can confirm, and the report shows it" wi
     line 12 refused: that square is already confirmed
 
     """
-  rules = Rules { approvals_to_promote: 3, overturns_to_demote: 2 }
-  with_project("A1:B2", "Rex Sue Uma", rules, () => {
+  rules = `"approvals_to_promote": 3, "overturns_to_demote": 2`
+  with_project("A1:B2", rules, "Rex, Sue, Uma", () => {
     expect run_command("report setup - -n 1", input) == CommandResult { stdout, stderr }
   })
 }
 
 test "a recheck_percent that isn't a whole number from 0 to 100 is a bad setup" with scenarios {
   value = each("101", "-1", "50.5", `"50"`, "true", "null")
-  with_tool(() => {
-    write_file("setup", setup.replace(`"rules": {`, `"rules": {"recheck_percent": ` + value + ","))
+  with_project(rules: usual_rules + `, "recheck_percent": ` + value, () => {
     run = run_command("report setup -")
     expect run.exit_code == 1 and run.stdout == "" and run.stderr.contains("recheck_percent")
   })
@@ -482,8 +483,8 @@ test "one rejection demotes two, and a square whose confirmation ended is due ag
     val        reviewer         0         0      0 of 1        0          -  recheck C1
 
     """
-  rules = Rules { approvals_to_promote: 3, overturns_to_demote: 1, recheck_percent: 50 }
-  with_project("A1:C2", "Rex Sue Uma Val", rules, () => {
+  rules = `"approvals_to_promote": 3, "overturns_to_demote": 1, "recheck_percent": 50`
+  with_project("A1:C2", rules, "Rex, Sue, Uma, Val", () => {
     expect run_command("report setup - -n 1", input) == CommandResult { stdout }
   })
 }
@@ -521,8 +522,8 @@ test "an approver who has been overturned is due beyond the percent" with scenar
     uma        reviewer         0         0      0 of 0        0          -  recheck D1
 
     """
-  rules = Rules { approvals_to_promote: 3, overturns_to_demote: 3, recheck_percent: 10 }
-  with_project("A1:D1", "Rex Sue Uma", rules, () => {
+  rules = `"approvals_to_promote": 3, "overturns_to_demote": 3, "recheck_percent": 10`
+  with_project("A1:D1", rules, "Rex, Sue, Uma", () => {
     expect run_command("report setup - -n 1", input) == CommandResult { stdout }
   })
 }
@@ -549,8 +550,8 @@ test "rechecks stop once the percent would be reached" with scenarios {
     uma  recheck C1
 
     """
-  rules = Rules { approvals_to_promote: 3, overturns_to_demote: 2, recheck_percent: 50 }
-  with_project("A1:F1", "Rex Sue Uma", rules, () => {
+  rules = `"approvals_to_promote": 3, "overturns_to_demote": 2, "recheck_percent": 50`
+  with_project("A1:F1", rules, "Rex, Sue, Uma", () => {
     expect run_command("next setup - Rex Ann Sue Uma -n 2", input) == CommandResult { stdout }
   })
 }
@@ -574,8 +575,8 @@ test "rechecks come between reviews and fixes, and are weighed by area" with sce
     sue  review D1, recheck B1.nw, recheck B1.ne, fix A2, map B2
 
     """
-  rules = Rules { approvals_to_promote: 3, overturns_to_demote: 2, recheck_percent: 50 }
-  with_project("A1:D2", "Rex Sue Uma", rules, () => {
+  rules = `"approvals_to_promote": 3, "overturns_to_demote": 2, "recheck_percent": 50`
+  with_project("A1:D2", rules, "Rex, Sue, Uma", () => {
     expect run_command("next setup - Sue -n 5", input) == CommandResult { stdout }
   })
 }
@@ -612,8 +613,8 @@ test "a recheck goes only to someone who could confirm it" with scenarios {
     uma        reviewer         1         0      0 of 0        0          -  map C2
 
     """
-  rules = Rules { approvals_to_promote: 3, overturns_to_demote: 2, recheck_percent: 50 }
-  with_project("A1:C2", "Rex Sue Uma", rules, () => {
+  rules = `"approvals_to_promote": 3, "overturns_to_demote": 2, "recheck_percent": 50`
+  with_project("A1:C2", rules, "Rex, Sue, Uma", () => {
     expect run_command("report setup - -n 2", input) == CommandResult { stdout }
   })
 }
@@ -639,8 +640,8 @@ test "a reset square is dealt as one to map, and needs no review" with scenarios
     sue        reviewer         0         0      0 of 0        0          -  map B1
 
     """
-  rules = Rules { approvals_to_promote: 2, overturns_to_demote: 1 }
-  with_project("A1:B2", "Rex Sue", rules, () => {
+  rules = `"approvals_to_promote": 2, "overturns_to_demote": 1`
+  with_project("A1:B2", rules, () => {
     expect run_command("report setup - -n 1", input) == CommandResult { stdout }
   })
 }
@@ -669,8 +670,8 @@ test "a reset ends an approval and its confirmation, and costs nobody anything" 
 
     """
   stderr = "line 5 refused: that square has to be mapped first\n"
-  rules = Rules { approvals_to_promote: 1, overturns_to_demote: 1 }
-  with_project("A1:B2", "Rex Sue", rules, () => {
+  rules = `"approvals_to_promote": 1, "overturns_to_demote": 1`
+  with_project("A1:B2", rules, () => {
     expect run_command("report setup - -n 1", input) == CommandResult { stdout, stderr }
   })
 }
@@ -699,8 +700,8 @@ test "a rejection outlasts a reset, but the square isn't held for its mapper" wi
     sue        reviewer         0         0      0 of 0        0          -  review A1, review B1
 
     """
-  rules = Rules { approvals_to_promote: 2, overturns_to_demote: 1 }
-  with_project("A1:B2", "Rex Sue", rules, () => {
+  rules = `"approvals_to_promote": 2, "overturns_to_demote": 1`
+  with_project("A1:B2", rules, () => {
     expect run_command("report setup - -n 2", input) == CommandResult { stdout }
   })
 }
@@ -737,8 +738,8 @@ test "one quarter is reset alone, and a square that isn't current is refused" wi
     line 8 refused: that's outside the project area
 
     """
-  rules = Rules { approvals_to_promote: 2, overturns_to_demote: 1 }
-  with_project("A1:B2", "Rex Sue", rules, () => {
+  rules = `"approvals_to_promote": 2, "overturns_to_demote": 1`
+  with_project("A1:B2", rules, () => {
     expect run_command("report setup - -n 1", input) == CommandResult { stdout, stderr }
   })
 }
@@ -763,8 +764,8 @@ test "a reset square keeps the date of its imagery" with scenarios {
 
     """
   stderr = "line 8 refused: that imagery is no newer than what came before\n"
-  rules = Rules { approvals_to_promote: 2, overturns_to_demote: 1 }
-  with_project("A1:B2", "Rex Sue", rules, () => {
+  rules = `"approvals_to_promote": 2, "overturns_to_demote": 1`
+  with_project("A1:B2", rules, () => {
     expect run_command("squares setup -", input) == CommandResult { stdout, stderr }
   })
 }
@@ -784,8 +785,8 @@ test "resetting a confirmed square can make its approver due" with scenarios {
     bo   map A1
 
     """
-  rules = Rules { approvals_to_promote: 2, overturns_to_demote: 1, recheck_percent: 50 }
-  with_project("A1:B2", "Rex Sue", rules, () => {
+  rules = `"approvals_to_promote": 2, "overturns_to_demote": 1, "recheck_percent": 50`
+  with_project("A1:B2", rules, () => {
     expect run_command("next setup - Sue Bo -n 1", input) == CommandResult { stdout }
   })
 }
@@ -815,15 +816,18 @@ test "a reset square's approver may confirm the new tracing" with scenarios {
     sue        reviewer         0         0      0 of 1        0    100.00%  map B1
 
     """
-  rules = Rules { approvals_to_promote: 2, overturns_to_demote: 1 }
-  with_project("A1:B2", "Rex Sue", rules, () => {
+  rules = `"approvals_to_promote": 2, "overturns_to_demote": 1`
+  with_project("A1:B2", rules, () => {
     expect run_command("report setup - -n 1", input) == CommandResult { stdout }
   })
 }
 
 test "a reset with a name stops the report" with scenarios {
   stderr = "square-review: line 2: expected one square, as in: reset B3\n"
-  expect_report("mapped A1 by Ann\nreset A1 by Sue\n", CommandResult { exit_code: 1, stderr })
+  input = "mapped A1 by Ann\nreset A1 by Sue\n"
+  with_project(() => {
+    expect run_command("report setup - -n 1", input) == CommandResult { exit_code: 1, stderr }
+  })
 }
 
 test "the squares list just those who mapped them since their last reset" with scenarios {
@@ -842,8 +846,8 @@ test "the squares list just those who mapped them since their last reset" with s
     B1      unmapped         2023-02-07T10:00:00.000Z  -            -             -
 
     """
-  rules = Rules { approvals_to_promote: 2, overturns_to_demote: 1 }
-  with_project("A1:B1", "Rex Sue", rules, () => {
+  rules = `"approvals_to_promote": 2, "overturns_to_demote": 1`
+  with_project("A1:B1", rules, () => {
     expect run_command("squares setup -", input) == CommandResult { stdout }
   })
 }
@@ -861,8 +865,7 @@ test "imagery whose year is mistyped backward is refused, and the report goes on
 
     """
   stderr = "line 3 refused: that imagery is no newer than what came before\n"
-  with_tool(() => {
-    write_file("setup", setup_of(["A1:B1"]).replace("2023-02-07T10", "2026-12-28T00"))
+  with_project("A1:B1", taken: "2026-12-28T00:00:00Z", () => {
     expect run_command("squares setup -", input) == CommandResult { stdout, stderr }
   })
 }
@@ -890,8 +893,8 @@ test "imagery that's newer on one part is accepted, but not a second time" with 
 
     """
   stderr = "line 10 refused: that imagery is no newer than what came before\n"
-  rules = Rules { approvals_to_promote: 2, overturns_to_demote: 2 }
-  with_project("A1:B1", "Rex Sue", rules, () => {
+  rules = `"approvals_to_promote": 2, "overturns_to_demote": 2`
+  with_project("A1:B1", rules, () => {
     expect run_command("squares setup -", input) == CommandResult { stdout, stderr }
   })
 }
@@ -906,7 +909,9 @@ test "an event that's joined onto a name stops the report" with scenarios {
   )
   stderr =
     "square-review: line {line}: that looks like two events with no line break between them\n"
-  expect_report(input, CommandResult { exit_code: 1, stderr })
+  with_project(() => {
+    expect run_command("report setup - -n 1", input) == CommandResult { exit_code: 1, stderr }
+  })
 }
 
 test "a name may have an event's word or a square in it, and a comment may have both"
@@ -926,8 +931,8 @@ test "a name may have an event's word or a square in it, and a comment may have 
     D1      awaiting review  2023-02-07T10:00:00.000Z  -            -             bo
 
     """
-  rules = Rules { approvals_to_promote: 2, overturns_to_demote: 2 }
-  with_project("A1:D1", "Team#2", rules, () => {
+  rules = `"approvals_to_promote": 2, "overturns_to_demote": 2`
+  with_project("A1:D1", rules, "Team#2", () => {
     expect run_command("squares setup -", input) == CommandResult { stdout }
   })
 }
@@ -955,21 +960,26 @@ test "direction marks are left out of the names in the setup and the log" with s
 
     """
   stderr = "line 2 refused: they mapped that square, or one that it was split from\n"
-  rules = Rules { approvals_to_promote: 2, overturns_to_demote: 2 }
-  with_project("A1:B1", "\u{200f}Rex Sue", rules, () => {
+  rules = `"approvals_to_promote": 2, "overturns_to_demote": 2`
+  with_project("A1:B1", rules, "\u{200f}Rex, Sue", () => {
     expect run_command("report setup - -n 1", input) == CommandResult { stdout, stderr }
     expect run_command("next setup - Sue\u{200e} sue -n 1", input)
       == CommandResult { stdout: "sue  review A1\n", stderr }
   })
 }
 
-test "a name that the log couldn't hold is refused in the setup and by next" with scenarios {
-  name = each("Team #2", "C# team", "Rexreset A1")
-  with_tool(() => {
+const unloggable_names = ["Team #2", "C# team", "Rexreset A1"]
+
+test "a name that the log couldn't hold is refused by next" with scenarios {
+  name = each(unloggable_names)
+  with_setup(example_setup, () => {
     dealt = run_command("next setup log Rex '{name}'")
     expect dealt.exit_code == 2 and dealt.stdout == "" and dealt.stderr.contains("must be a name")
+  })
+}
 
-    write_file("setup", setup.replace("Sue", name))
+test "a name that the log couldn't hold is refused in the setup" with scenarios {
+  with_project(reviewers: "Rex, {each(unloggable_names)}", () => {
     expect run_command("report setup log") == CommandResult {
       exit_code: 1,
       stderr: "square-review: setup: \"first_reviewers[1]\": must be a name\n",
@@ -1014,8 +1024,8 @@ test "a verdict that breaks several rules is refused for the first of them" with
     line 15 refused: they gave that square's approval
 
     """
-  rules = Rules { approvals_to_promote: 2, overturns_to_demote: 2 }
-  with_project("A1:B1", "Rex Sue Uma", rules, () => {
+  rules = `"approvals_to_promote": 2, "overturns_to_demote": 2`
+  with_project("A1:B1", rules, "Rex, Sue, Uma", () => {
     expect run_command("squares setup -", input) == CommandResult { stdout, stderr }
   })
 }
@@ -1047,14 +1057,10 @@ test "shares that are just at their limits cost nobody their standing" with scen
     sue        reviewer         0         0      0 of 0        0          -  -
 
     """
-  rules = Rules {
-    approvals_to_promote: 2,
-    overturns_to_demote: 1,
-    max_overturned_percent: 25,
-    max_rejected_percent: 25,
-  }
+  rules = `"approvals_to_promote": 2, "overturns_to_demote": 1, `
+    + `"max_overturned_percent": 25, "max_rejected_percent": 25`
 
-  with_project("A1:D2", "Rex Sue", rules, () => {
+  with_project("A1:D2", rules, () => {
     expect run_command("report setup - -n 0", input) == CommandResult { stdout }
   })
 }
@@ -1092,14 +1098,10 @@ test "a reviewer who goes over the limit is demoted, and can come back" with sce
     sue        reviewer         0         0      0 of 2        0      0.00%  map C2
 
     """
-  rules = Rules {
-    approvals_to_promote: 2,
-    overturns_to_demote: 1,
-    max_overturned_percent: 25,
-    max_rejected_percent: 25,
-  }
+  rules = `"approvals_to_promote": 2, "overturns_to_demote": 1, `
+    + `"max_overturned_percent": 25, "max_rejected_percent": 25`
 
-  with_project("A1:D2", "Rex Sue", rules, () => {
+  with_project("A1:D2", rules, () => {
     expect run_command("report setup - -n 1", input) == CommandResult { stdout }
   })
 }
@@ -1127,8 +1129,8 @@ test "the tiniest unconfirmed square shows in the shares, and is rechecked" with
     sue        reviewer         0         0    0 of 120        0          -  recheck {gap}
 
     """
-  rules = Rules { approvals_to_promote: 2, overturns_to_demote: 2, recheck_percent: 100 }
-  with_project("A1", "Rex Sue", rules, () => {
+  rules = `"approvals_to_promote": 2, "overturns_to_demote": 2, "recheck_percent": 100`
+  with_project("A1", rules, () => {
     expect run_command("report setup - -n 1", input) == CommandResult { stdout }
   })
 }
@@ -1151,8 +1153,8 @@ test "rechecks come after one's own fix, and before a review that's shared" with
     dee  map C1, update F1, fix D1
 
     """
-  rules = Rules { approvals_to_promote: 9, overturns_to_demote: 2, recheck_percent: 100 }
-  with_project("A1:F1", "Rex Sue Uma", rules, () => {
+  rules = `"approvals_to_promote": 9, "overturns_to_demote": 2, "recheck_percent": 100`
+  with_project("A1:F1", rules, "Rex, Sue, Uma", () => {
     expect run_command("next setup - Rex Sue Dee SUE -n 4", input) == CommandResult { stdout }
   })
 }
@@ -1174,16 +1176,14 @@ test "the files may vary in case, spacing, line ends, time zones and corners" wi
 
     """
   stderr = "line 6 refused: that imagery is no newer than what came before\n"
-  with_tool(() => {
-    write_file("setup", setup_of(["B1:A1", "B1"]))
+  with_project("B1:A1 B1", () => {
     write_file("log", lines.join("\r\n"))
     expect run_command("squares setup log") == CommandResult { stdout, stderr }
   })
 }
 
 test "a misspelled rule is named" with scenarios {
-  with_tool(() => {
-    write_file("setup", setup.replace("max_rejected", "max_rejekted"))
+  with_project(rules: usual_rules + `, "max_rejekted_percent": 40`, () => {
     run = run_command("report setup -")
     expect run.exit_code == 1 and run.stdout == "" and run.stderr.contains("max_rejekted_percent")
   })
