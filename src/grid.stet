@@ -50,9 +50,11 @@ pub fn Block.cells(self) -> List<Cell> {
   cells
 }
 
-// Counts the steps between two cells, where a diagonal step is one.
-pub fn Cell.distance(self, other: Cell) -> Int {
-  max((@column - other.column).abs(), (@row - other.row).abs())
+// Counts the steps from someone's last cell, where a diagonal step is one. If they have none, every
+// cell is as near as any other.
+pub fn Cell.distance_from(self, last_cell: Cell?) -> Int {
+  last = last_cell else return 0
+  max((@column - last.column).abs(), (@row - last.row).abs())
 }
 
 // Reads a name such as B3, in either case.

@@ -8,7 +8,10 @@ pub type Rechecks {
   // In reading order, which settles ties. A square leaves a gap once it's dealt, or is found to be
   // no longer needed.
   waiting: List<SquareId?>,
-  tally: Tally,  // This counts the squares that were dealt as confirmed.
+
+  // This counts the squares that were dealt as confirmed. It's none if the rules ask for no
+  // rechecks.
+  tally: Tally?,
 }
   claim every later in 0..@waiting.size {
     every earlier in 0..later {
@@ -20,9 +23,7 @@ pub fn Rechecks.new(project: Project) -> Rechecks {
   claim result.are_wanted(project)
 
   // Nobody is due, so there's no need to look at the squares.
-  if project.roster.rules.recheck_percent == 0 {
-    return Rechecks { waiting: [], tally: Tally.empty() }
-  }
+  if project.roster.rules.recheck_percent == 0 { return Rechecks { waiting: [], tally: none } }
 
   tally = Tally.new(project)
   var waiting = List<SquareId?>()
@@ -68,6 +69,7 @@ pub fn Rechecks.deal_to(
 
   var dealt = List<SquareId>()
   var nearest = Heap.of(@distances(project, volunteer), (a, b) => a < b)
+  edit tally = @tally else return []
   while dealt.size < count and nearest.pop((a, b) => a < b) is some((_, position)) {
     invariant every id: SquareId {
       if @has(id) { (old self).has(id) }
@@ -75,11 +77,11 @@ pub fn Rechecks.deal_to(
 
     id = @waiting[position] else panic("each position comes up once")
     some(:approved(approval)) = project.square(id)?.status else panic("a waiting square is trusted")
-    if not @tally.is_due(project.roster, approval.reviewer) {
+    if not tally.is_due(project.roster, approval.reviewer) {
       @waiting[position] = none
     } else if project.refusal(:confirmed(id, volunteer)) is none {
       @waiting[position] = none
-      @tally.add_confirmed(approval.reviewer, id.quarters.size)
+      tally.add_confirmed(approval.reviewer, id.quarters.size)
       dealt.push(id)
     }
   }
@@ -93,7 +95,7 @@ fn Rechecks.distances(self, project: Project, volunteer: Volunteer) -> List<(Int
   var found = List<(Int, Size)>()
   for position, entry in @waiting {
     id = entry else continue
-    found.push((if last_cell is some(cell) { cell.distance(id.cell) } else { 0 }, position))
+    found.push((id.cell.distance_from(last_cell), position))
   }
 
   found

@@ -220,7 +220,7 @@ fn fits(
       is_not_own_fix: not (square.status is :rejected(mapper) and mapper == volunteer),
       times_offered: times_offered[position],
       rank: if is_qualified { job.reviewer_rank } else { job.beginner_rank },
-      distance: if last_cell is some(cell) { cell.distance(id.cell) } else { 0 },
+      distance: id.cell.distance_from(last_cell),
       position,
     }
 

@@ -13,8 +13,6 @@ data Areas { trusted: Integer, confirmed: Integer }
 // can be split to any depth, so those counts may not fit in an Int.
 pub type Tally { pub readonly depth: Size, by_approver: Map<Volunteer, Areas> = Map() }
 
-pub fn Tally.empty() -> Tally { Tally { depth: 0 } }
-
 pub fn Tally.new(project: Project) -> Tally {
   claim is_fine_enough(project, result.depth)
   claim every approver: Volunteer {
