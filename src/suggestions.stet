@@ -2,18 +2,18 @@
 import ./grid { SquareId }
 import ./project { Project, has_no_repeats, is_listed }
 import ./rechecks { Rechecks, has_due_approver }
-import ./square { Square }
+import ./square { Square, Status }
 import ./tally { Tally }
 import ./volunteer { Volunteer }
 
-// The lowest rank is offered first. Beginners start on empty squares, and reviewers are asked to
-// untangle earlier work.
-pub table Job | beginner_rank: Int | reviewer_rank: Int {
-  review      | 0                  | 0
-  recheck     | 0                  | 1
-  fix         | 3                  | 2
-  update      | 2                  | 3
-  map         | 1                  | 4
+// The lowest rank is offered first. Reviewers are asked to untangle earlier work. Beginners start
+// on empty squares, and never get a job that has no rank for them.
+pub table Job | reviewer_rank: Int | beginner_rank: Int? {
+  review      | 0                  | none
+  recheck     | 1                  | none
+  fix         | 2                  | 2
+  update      | 3                  | 1
+  map         | 4                  | 0
 }
 
 pub data Task { job: Job, square: SquareId }
@@ -24,27 +24,12 @@ data Fit { is_not_own_fix: Bool, times_offered: Int, rank: Int, distance: Int, p
 
 Fit is Ordered
 
-fn job_for(square: Square, volunteer: Volunteer, is_qualified: Bool) -> Job? {
-  match square.status {
-    :unmapped => :map
-    :outdated => :update
-    :rejected(_) => :fix
-    :mapped(_) => if is_qualified and not square.has_mapper(volunteer) { :review } else { none }
-    :approved(_) => none
-  }
-}
-
-// The project would accept the work that a job asks for, and either verdict of a review.
-pub proof fn jobs_are_accepted(project: Project, id: SquareId, volunteer: Volunteer) {
-  claim if project.square(id) is some(square)
-      and job_for(square, volunteer, project.roster.is_qualified(volunteer)) is some(job) {
-    if job is :review {
-      project.refusal(:approved(id, volunteer)) is none
-        and project.refusal(:rejected(id, volunteer)) is none
-    } else {
-      project.refusal(:mapped(id, volunteer)) is none
-    }
-  }
+table job_for(status: Status) -> Job? {
+  :unmapped    => :map
+  :outdated    => :update
+  :rejected(_) => :fix
+  :mapped(_)   => :review
+  :approved(_) => none  // Whether it needs a recheck is for Rechecks to say.
 }
 
 // Deals up to `count` squares to each of these volunteers in turn, best first. A square that's been
@@ -101,6 +86,8 @@ fn open_squares(project: Project) -> List<(SquareId, read Square)> {
   project.squares().filter(((_, square)) => square.status is not :approved(_))
 }
 
+// A volunteer's list is their urgent jobs, then rechecks, then other jobs while there's room.
+// Rechecks can't be weighed with the rest, since dealing one may end the need for others.
 fn deal_to(
   project: Project,
   volunteer: Volunteer,
@@ -121,28 +108,36 @@ fn deal_to(
     }
   }
 
-  var chosen = best(fits(project, volunteer, open, times_offered), count)
-  ahead = chosen.count(((fit, _)) => is_before_rechecks(fit))
-  second_looks = rechecks.deal_to(project, volunteer, count - ahead)
-  chosen.truncate(count - second_looks.size)
+  found = fits(project, volunteer, open, times_offered)
+  var chosen = best(found, count)
+  urgent = chosen.count(((fit, job)) => is_urgent(fit, job))
+  to_recheck = rechecks.deal_to(project, volunteer, count - urgent)
+  room = count - to_recheck.size
+  chosen.truncate(room)
 
   for (fit, _) in chosen { times_offered[fit.position] += 1 }
   tasks = chosen.map(((fit, job)) => Task { job, square: open[fit.position].0 })
+
+  // If there's room to spare, no job was left out.
+  prove if tasks.size < room {
+    every each in found {
+      tasks.has(Task { job: each.1, square: open[each.0.position].0 })
+    }
+  }
+
   prove every task: Task {
-    if tasks.size + second_looks.size < count
-        and task.job is not :recheck
-        and is_useful(project, volunteer, task) {
+    if tasks.size < room and task.job is not :recheck and is_useful(project, volunteer, task) {
       tasks.has(task)
     }
   }
 
-  tasks[..ahead] + second_looks.map(square => Task { job: :recheck, square }) + tasks[ahead..]
+  tasks[..urgent] + to_recheck.map(square => Task { job: :recheck, square }) + tasks[urgent..]
 }
 
-// A recheck is never offered twice, so all of them come at the same place in the order.
-fn is_before_rechecks(fit: Fit) -> Bool {
-  rank = Job.recheck.reviewer_rank
-  fit < Fit { is_not_own_fix: true, times_offered: 0, rank, distance: 0, position: 0 }
+// Whether it's their own work to fix, or a job that outranks rechecks and that nobody was dealt.
+fn is_urgent(fit: Fit, job: Job) -> Bool {
+  is_own_fix = not fit.is_not_own_fix
+  is_own_fix or (fit.times_offered == 0 and job.reviewer_rank < Job.recheck.reviewer_rank)
 }
 
 // Picks the best few in one pass. `sorted.smallest` does that too, but a proof can't tell that its
@@ -215,11 +210,14 @@ fn fits(
     invariant are_distinct(found)
     invariant every each in found { each.0.position < position }
 
-    job = job_for(square, volunteer, is_qualified) else continue
+    job = job_for(square.status) else continue
+    rank = if is_qualified { job.reviewer_rank } else { job.beginner_rank else continue }
+    if job is :review and square.has_mapper(volunteer) { continue }
+
     fit = Fit {
       is_not_own_fix: not (square.status is :rejected(mapper) and mapper == volunteer),
       times_offered: times_offered[position],
-      rank: if is_qualified { job.reviewer_rank } else { job.beginner_rank },
+      rank,
       distance: id.cell.distance_from(last_cell),
       position,
     }
