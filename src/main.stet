@@ -34,8 +34,8 @@ type BadInput { message: Text }
 // The project at the end of the log, and a line of text for each event that was refused.
 data Replay { state: Project, refusals: Text }
 
-// Nothing is reported from a log with an unreadable line or a mistyped date, since that line may
-// have ended an approval.
+// Nothing is reported from a log with an unreadable line or a date in the future, since that line
+// may have ended an approval. Any other event that breaks a rule is refused, and the rest go on.
 fn load(setup_file: cli.File, log_file: cli.FileOrDash) -> Replay {
   setup = formats.read_setup(io.read(setup_file.path())) catch json.Error(why) {
     fail BadInput { message: "{setup_file}: {why}" }

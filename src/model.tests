@@ -197,9 +197,9 @@ fn Model.photograph(edit self, place: Str, taken: u8) -> Bool {
   is_new = not place.starts_with("C") and taken > @date_of(place)
   for at in 0..@plots.size {
     plot = @plots[at]
-    is_newer = (is_inside(plot.name, place) and taken > @date_of(plot.name))
+    picture_is_newer = (is_inside(plot.name, place) and taken > @date_of(plot.name))
       or (is_inside(place, plot.name) and taken > @date_of(place))
-    if is_newer and plot.state != "unmapped" { @plots[at].state = "outdated" }
+    if picture_is_newer and plot.state != "unmapped" { @plots[at].state = "outdated" }
   }
 
   @photos.push((copy place, taken))
@@ -386,7 +386,7 @@ fn Model.areas_approved_by(self, who: Text) -> (Int, Int) {
 // A speck is a cell that's been split 20 times, which is far deeper than these logs go.
 fn specks_in(plot: Plot) -> Int { Int(4).pow(20 - plot.name.count(".")) }
 
-// The same for `squares`.
+// The lines that `squares` should print, with one space between columns.
 fn Model.listing(self) -> List<Text> {
   var lines: List<Text> = ["square status imagery approved by confirmed by mapped by"]
   for plot in @plots.sorted_by(plot => reading_order(plot.name)) {

@@ -28,7 +28,7 @@ pub type Project {
   pub readonly present: Moment,  // The time that the caller gave last.
   pub readonly last_worked: Map<Volunteer, Cell> = Map(),
   pieces: Map<Volunteer, Size> = Map(),  // Unlike a record, these counts outlast a demotion.
-  approvals_given: Size = 0,             // This numbers the confirmations too.
+  last_approval_number: Size = 0,        // Confirmations are numbered in the same series.
 }
   claim not @cells.is_empty()
 
@@ -40,7 +40,7 @@ pub type Project {
   // The next approval's number is new, so it can't replace an earlier credit.
   claim every volunteer: Volunteer {
     every number: Int {
-      if @roster.record_of(volunteer).credit(number) is not none { number <= @approvals_given }
+      if @roster.record_of(volunteer).credit(number) is not none { number <= @last_approval_number }
     }
   }
 
@@ -96,10 +96,10 @@ pub fn Project.apply(edit self, event: Event) {
 
   // A current square can always be mapped, which bars its mapper from that ground for good.
   claim if event is :mapped(id, _) and before.square(id) is not none { succeeds }
-  claim if succeeds and event is :mapped(id, mapper) { @is_barred(mapper, id) }
+  claim if succeeds and event is :mapped(id, mapper) { @is_mapper_of_all(mapper, id) }
   claim every volunteer: Volunteer {
     every id: SquareId {
-      if before.is_barred(volunteer, id) { @is_barred(volunteer, id) }
+      if before.is_mapper_of_all(volunteer, id) { @is_mapper_of_all(volunteer, id) }
     }
   }
 
@@ -250,7 +250,7 @@ pub fn Project.apply(edit self, event: Event) {
     if event is :imagery(region, taken)
         and taken <= before.present
         and before.square(id) is not none
-        and before.is_newer(region, taken, id) {
+        and before.picture_is_newer_on(region, taken, id) {
       @square(id) is some(now) and not is_traced(now)
     }
   }
@@ -288,7 +288,7 @@ pub fn Project.apply(edit self, event: Event) {
 
   // Imagery is accepted exactly if it's newer on some spot of the area, and isn't from the future.
   claim if event is :imagery(region, taken) {
-    succeeds == (taken <= before.present and before.has_older_spot(region, taken))
+    succeeds == (taken <= before.present and before.has_ground_older_than(region, taken))
   }
 
   // No picture is lost in silence: one that's accepted brings some ground up to its date.
@@ -377,7 +377,7 @@ pub fn Project.replay(edit self, events: [Event]) -> List<Refusal?> {
     invariant refusals.size == at
     invariant every earlier in 0..at {
       if refusals[earlier] is none and events[earlier] is :mapped(id, mapper) {
-        @is_barred(mapper, id)
+        @is_mapper_of_all(mapper, id)
       }
     }
 
@@ -408,7 +408,7 @@ spec fn ends_work(before: Project, event: Event, id: SquareId) -> Bool {
     :mapped(ground, _) => is_within(id, ground)
     :split(named) | :reset(named) | :rejected(named, _) => named == id
     :approved(_, _) | :confirmed(_, _) => false
-    :imagery(region, taken) => before.is_newer(region, taken, id)
+    :imagery(region, taken) => before.picture_is_newer_on(region, taken, id)
   }
 }
 

@@ -1,4 +1,5 @@
-// Which trusted squares still need a second look, in the course of one deal.
+// Which trusted squares still need a recheck, in the course of one deal. A recheck is the job of
+// judging an approved square again, and it ends in a confirmation or a rejection.
 import ./grid { SquareId }
 import ./project { Project, is_listed }
 import ./tally { Tally, approved_area, is_fine_enough, needs_more }

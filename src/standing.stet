@@ -21,7 +21,7 @@ pub data Rules {
   // if that's more than this share of the approvals that they gave.
   max_overturned_percent: Percent = 0,
 
-  // This share of the trusted area that each reviewer approved should get a second look.
+  // This share of the trusted area that each reviewer approved should be confirmed.
   recheck_percent: Percent = 0,
 }
 

@@ -1,4 +1,4 @@
-// How much of each approver's trusted ground has had a second look, and who is due for more.
+// How much of each approver's trusted ground is confirmed, and who is due for rechecks.
 import big { Integer }
 import ./coverage { Stage, is_at }
 import ./project { Project }
@@ -101,7 +101,7 @@ pub fn Tally.confirmed_share(self, approver: Volunteer) -> Int? {
   share.quotient.to_int() else panic("a share is at most the whole")
 }
 
-// Whether this approver's unconfirmed squares need a second look, even if they can't review now.
+// Whether this approver's unconfirmed squares need a recheck, even if they can't review now.
 pub fn Tally.is_due(self, roster: Roster, approver: Volunteer) -> Bool {
   claim result == needs_more(roster, approver, @confirmed(approver), @trusted(approver))
 

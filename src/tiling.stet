@@ -181,7 +181,7 @@ pub fn Tiling.add_imagery(edit self, quarters: [Quarter], taken: Moment) {
   claim @imagery.follows_picture(old @imagery, quarters, taken)
   claim every current: List<Quarter> {
     @squares.get(current) == (old @squares).get(current).map(was => {
-      if (old self).is_newer(quarters, taken, current) { was.outdated() } else { was }
+      if (old self).picture_is_newer_on(quarters, taken, current) { was.outdated() } else { was }
     })
   }
 
@@ -189,7 +189,8 @@ pub fn Tiling.add_imagery(edit self, quarters: [Quarter], taken: Moment) {
   for at, current in touched {
     invariant every other: List<Quarter> {
       @squares.get(other) == (old @squares).get(other).map(was => {
-        is_outdated = touched[..at].has(other) and (old self).is_newer(quarters, taken, other)
+        is_outdated =
+          touched[..at].has(other) and (old self).picture_is_newer_on(quarters, taken, other)
         if is_outdated { was.outdated() } else { was }
       })
     }
@@ -218,7 +219,12 @@ pub spec fn is_mapped_from(now: Square, was: Square, mapper: Volunteer, new_piec
 }
 
 // Whether a picture shows some of this ground, and is newer there than the pictures so far.
-pub spec fn Tiling.is_newer(self, shown: [Quarter], taken: Moment, ground: [Quarter]) -> Bool {
+pub spec fn Tiling.picture_is_newer_on(
+  self,
+  shown: [Quarter],
+  taken: Moment,
+  ground: [Quarter],
+) -> Bool {
   (shown.is_prefix_of(ground) and not @imagery.covers(ground, taken))
     or (ground.is_prefix_of(shown) and not @imagery.covers(shown, taken))
 }

@@ -26,7 +26,7 @@ pub type BadName =
 // BadName if the log couldn't hold it. Every Volunteer is made here, so anyone's work can be
 // logged.
 pub fn Volunteer.parse(typed: Str) -> Volunteer {
-  if typed.chars.any(char => is_barred(char)) { fail BadName.illegible }
+  if typed.chars.any(char => is_illegible(char)) { fail BadName.illegible }
   name = unicode.name_key(unicode.words(plain_spelling(typed)).join(" "))
   if name.is_empty() { fail BadName.illegible }
   if hides_event(name) { fail BadName.two_events }
@@ -56,7 +56,7 @@ fn has_unclear_hash(name: Str) -> Bool {
   name.words().any(word => word.starts_with("#") or word.ends_with("#"))
 }
 
-fn is_barred(char: Char) -> Bool {
+fn is_illegible(char: Char) -> Bool {
   char.is_unsafe_to_print() and not char.is_space() and not is_direction_mark(char)
 }
 

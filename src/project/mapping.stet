@@ -36,7 +36,7 @@ fn Project.reset(edit self, id: SquareId) {
 // The rest are the terms that the claims use.
 
 // Whether every current square on this ground has the volunteer as one of its mappers.
-spec fn Project.is_barred(self, volunteer: Volunteer, ground: SquareId) -> Bool {
+spec fn Project.is_mapper_of_all(self, volunteer: Volunteer, ground: SquareId) -> Bool {
   every id: SquareId {
     if overlap(id, ground) and @square(id) is some(square) { square.has_mapper(volunteer) }
   }

@@ -20,17 +20,17 @@ fn Project.touches(self, region: Region) -> Bool {
   }
 }
 
-fn Project.is_newer_anywhere(self, region: Region, taken: Moment) -> Bool {
-  claim result == @has_older_spot(region, taken)
+fn Project.picture_is_newer_anywhere(self, region: Region, taken: Moment) -> Bool {
+  claim result == @has_ground_older_than(region, taken)
 
   match region {
-    :square(id) => @is_older(id, taken)
-    :block(block) => @cells_in(block).any(cell => @is_older(SquareId { cell }, taken))
+    :square(id) => @ground_is_older_than(id, taken)
+    :block(block) => @cells_in(block).any(cell => @ground_is_older_than(SquareId { cell }, taken))
   }
 }
 
 // Ground is as old as its oldest spot, so one date answers for all of its parts.
-fn Project.is_older(self, id: SquareId, taken: Moment) -> Bool {
+fn Project.ground_is_older_than(self, id: SquareId, taken: Moment) -> Bool {
   claim result == (@cells.has(id.cell) and not @has_imagery(id, taken))
 
   @imagery_of(id) is some(date) and date < taken
@@ -82,13 +82,13 @@ spec fn Project.has_no_future_imagery(self) -> Bool {
 }
 
 // Whether a picture shows some of this square, and is newer there than the pictures so far.
-spec fn Project.is_newer(self, region: Region, taken: Moment, id: SquareId) -> Bool {
+spec fn Project.picture_is_newer_on(self, region: Region, taken: Moment, id: SquareId) -> Bool {
   (covers(region, id) and not @has_imagery(id, taken))
     or (region is :square(part) and is_within(part, id) and not @has_imagery(part, taken))
 }
 
 // Whether some ground of the area, however small, is in this region and has only older pictures.
-spec fn Project.has_older_spot(self, region: Region, taken: Moment) -> Bool {
+spec fn Project.has_ground_older_than(self, region: Region, taken: Moment) -> Bool {
   opaque
   any id: SquareId {
     @cells.has(id.cell) and covers(region, id) and not @has_imagery(id, taken)

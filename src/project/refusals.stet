@@ -30,7 +30,11 @@ pub fn Project.refusal(self, event: Event) -> Refusal? {
     :rejected(id, reviewer) => @verdict_refusal(:reject, id, reviewer)
     :imagery(_, taken) if @is_future(taken) => :future_imagery
     :imagery(region, _) if not @touches(region) => :outside_area
-    :imagery(region, taken) => if @is_newer_anywhere(region, taken) { none } else { :old_imagery }
+    :imagery(region, taken) => if @picture_is_newer_anywhere(region, taken) {
+      none
+    } else {
+      :old_imagery
+    }
   }
 }
 

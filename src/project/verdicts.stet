@@ -12,8 +12,8 @@ fn Project.approve(edit self, id: SquareId, reviewer: Volunteer) {
   before = @square(id) else panic("a square that's under review is current")
   mapper = before.author() else panic("a square that's under review has an author")
   piece = before.piece_of(mapper) else panic("its author mapped it")
-  @approvals_given += 1
-  approval = Approval { number: @approvals_given, reviewer, mapper }
+  @last_approval_number += 1
+  approval = Approval { number: @last_approval_number, reviewer, mapper }
   @cells[id.cell].change(id.quarters, square => square.approve(approval))
   @roster.add_approval(approval, piece)
   @last_worked[reviewer] = id.cell
@@ -29,8 +29,8 @@ fn Project.confirm(edit self, id: SquareId, reviewer: Volunteer) {
   claim every other: SquareId { other == id or @square(other) == (old self).square(other) }
 
   mapper = @square(id)?.author() else panic("a trusted square has an author")
-  @approvals_given += 1
-  confirmation = Approval { number: @approvals_given, reviewer, mapper }
+  @last_approval_number += 1
+  confirmation = Approval { number: @last_approval_number, reviewer, mapper }
   @cells[id.cell].change(id.quarters, square => square.confirm(confirmation))
   @roster.add_confirmation(reviewer)
   @last_worked[reviewer] = id.cell
@@ -173,7 +173,7 @@ spec fn keeps_score(before: Project, event: Event, after: Project) -> Bool {
     :rejected(id, reviewer) => scores_rejection(before, id, reviewer, after)
     :mapped(_, _) | :split(_) | :reset(_) | :imagery(_, _) => {
       after.roster.has_same_records(before.roster)
-        and after.approvals_given == before.approvals_given
+        and after.last_approval_number == before.last_approval_number
     }
   }
 }
@@ -187,8 +187,8 @@ spec fn scores_approval(
   opaque
   some(:mapped(mapper)) = before.square(id)?.status else return false
   piece = before.piece_at(id, mapper) else return false
-  approval = Approval { number: after.approvals_given, reviewer, mapper }
-  after.approvals_given == before.approvals_given + 1
+  approval = Approval { number: after.last_approval_number, reviewer, mapper }
+  after.last_approval_number == before.last_approval_number + 1
     and after.square(id)?.status == :approved(approval)
     and after.roster.follows_approval(before.roster, approval, piece)
     and before.roster.record_of(mapper).credit(approval.number) is none
@@ -202,8 +202,8 @@ spec fn scores_confirmation(
   after: Project,
 ) -> Bool {
   opaque
-  after.approvals_given == before.approvals_given + 1
-    and after.square(id)?.confirmation?.number == after.approvals_given
+  after.last_approval_number == before.last_approval_number + 1
+    and after.square(id)?.confirmation?.number == after.last_approval_number
     and after.roster.follows_confirmation(before.roster, reviewer)
 }
 
@@ -217,7 +217,7 @@ spec fn scores_rejection(
 ) -> Bool {
   opaque
   some(:rejected(mapper)) = after.square(id)?.status else return false
-  after.approvals_given == before.approvals_given and match before.square(id)?.status {
+  after.last_approval_number == before.last_approval_number and match before.square(id)?.status {
     some(:mapped(author)) =>
       author == mapper and after.roster.follows_rejection(before.roster, mapper)
     some(:approved(approval)) => approval.mapper == mapper and any between: Roster {
