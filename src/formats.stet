@@ -1,10 +1,12 @@
 // Reads the coordinator's two files: the setup, which is JSON, and the lines of the log.
+// grammar.stet has the log's keywords and its rule for #, since names depend on those too.
 import json
 import time
 import unicode
+import ./grammar { Keyword }
 import ./grid { Region, SquareId }
 import ./project { Event, Setup }
-import ./volunteer { Volunteer, plain_spelling }
+import ./volunteer { Volunteer }
 
 pub table Mistake | message: Str {
   not_utf8        | "the line isn't UTF-8"
@@ -24,57 +26,60 @@ pub table Mistake | message: Str {
 // An unknown field is refused, since a misspelled rule would silently take its default.
 pub fn read_setup(source: [u8]) -> Setup { json.decode_strict<Setup>(source) }
 
-// Returns none for a line that's blank or only a comment, and fails with a Mistake. A word that
-// begins with # starts a comment, so that a remark after a name doesn't make a new volunteer.
+// Returns none for a line that's blank or only a comment, and fails with a Mistake.
 pub fn read_event(line: [u8]) -> Event? {
   text = line.utf8() else fail Mistake.not_utf8
 
   // Taken for a space, it would hide the next event in a name or a comment.
   if unicode.trim(text).chars.any(char => is_line_break(char)) { fail Mistake.stray_break }
 
-  var words = unicode.words(text)
-  comment = words.split_off(words.find_where(word => starts_comment(word)) else words.size)
-
-  match words[..] {
-    [] => none
-    ["mapped", place, "by", _, ..] => :mapped(read_square(place), read_name(words[3..], comment))
-    ["approved", place, "by", _, ..] =>
-      :approved(read_square(place), read_name(words[3..], comment))
-    ["confirmed", place, "by", _, ..] =>
-      :confirmed(read_square(place), read_name(words[3..], comment))
-    ["rejected", place, "by", _, ..] =>
-      :rejected(read_square(place), read_name(words[3..], comment))
-    ["split", place] => :split(read_square(place))
-    ["reset", place] => :reset(read_square(place))
-    ["imagery", place, "taken", when] => :imagery(
-      Region.read(place) else fail Mistake.bad_place,
-      time.parse(when) else fail Mistake.bad_time,
-    )
-    ["mapped" | "approved" | "confirmed" | "rejected", ..] => fail Mistake.bad_work
-    ["split", ..] => fail Mistake.bad_split
-    ["reset", ..] => fail Mistake.bad_reset
-    ["imagery", ..] => fail Mistake.bad_imagery
-    else => fail Mistake.unknown_event
+  all_words = unicode.words(text)
+  (words, comment) = grammar.cut_at_comment(all_words)
+  keyword = Keyword.from_name(try words.first()) else fail Mistake.unknown_event
+  match keyword {
+    :mapped => read_work(words, comment, Event.mapped)
+    :approved => read_work(words, comment, Event.approved)
+    :confirmed => read_work(words, comment, Event.confirmed)
+    :rejected => read_work(words, comment, Event.rejected)
+    :split => {
+      [_, place] = words else fail Mistake.bad_split
+      :split(read_square(place))
+    }
+    :reset => {
+      [_, place] = words else fail Mistake.bad_reset
+      :reset(read_square(place))
+    }
+    :imagery => {
+      [_, place, "taken", when] = words else fail Mistake.bad_imagery
+      region = Region.read(place) else fail Mistake.bad_place
+      :imagery(region, time.parse(when) else fail Mistake.bad_time)
+    }
   }
+}
+
+// Reads a line such as "mapped B3 by Ann Lee".
+fn read_work(
+  words: [Str],
+  comment: [Str],
+  to_event: fn(take SquareId, take Volunteer) -> Event,
+) -> Event {
+  [_, place, "by", _, ..] = words else fail Mistake.bad_work
+  id = read_square(place)
+  who = read_name(words[3..])
+  if not grammar.can_follow_name(comment) { fail Mistake.unclear_hash }
+  to_event(id, who)
 }
 
 fn is_line_break(char: Char) -> Bool { char is '\n'..='\r' | '\u{85}' | '\u{2028}' | '\u{2029}' }
 
-fn starts_comment(word: Str) -> Bool { plain_spelling(word).starts_with("#") }
-
 fn read_square(name: Str) -> SquareId { SquareId.read(name) else fail Mistake.bad_place }
 
-// "rex #done" looks like "Team #2", so after a name, a comment's # has to stand alone.
-fn read_name(words: [Str], comment: [Str]) -> Volunteer {
-  who = Volunteer.parse(words.join(" ")) catch bad {
+fn read_name(words: [Str]) -> Volunteer {
+  Volunteer.parse(words.join(" ")) catch bad {
     fail match bad {
       :illegible => Mistake.bad_name
       :two_events => Mistake.two_events
       :unclear_hash => Mistake.unclear_hash
     }
   }
-
-  is_clear = comment.first_items(1).all(mark => plain_spelling(mark).trim_chars("#").is_empty())
-  if not is_clear { fail Mistake.unclear_hash }
-  who
 }

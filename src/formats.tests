@@ -1,4 +1,5 @@
 import ./fixtures { block, day, person, square_id }
+import ./spelling { plain_spelling }
 import ./standing { Rules }
 
 expect read_event("mapped b3.NW by Ann  Lee") == :mapped(square_id("B3.nw"), person("ann lee"))
@@ -113,6 +114,12 @@ test "a name hides an event just if a word ends in an event's word, and the next
 test "a line break with nothing on one side of it does no harm" {
   (line, stray) = (each(lines), each(line_breaks))
   expect read_event(each("{stray}{line}", "{line}{stray} ")) == read_event(line)
+}
+
+test "a keyword is in lower case, and the message about any other word lists it" {
+  keyword = each(Keyword.all).name
+  expect read_event("{keyword.upper_ascii()} B3") fails :unknown_event
+  expect Mistake.unknown_event.message.contains(keyword)
 }
 
 test "each mistake in a line is named" {
