@@ -1,4 +1,9 @@
 // How much of the project area is trusted, and what the rest is waiting for.
+//
+// The claims here and in tally.stet measure area in the same specks, but the code holds it in two
+// ways. A share of the project divides by its count of cells, so carrying counts up from the
+// smallest squares is exact in an Int, and one deep split slows no other square. Tally divides
+// one area by another, so it needs every digit of both.
 import ./project { Project }
 import ./square { Square, Status }
 import ./tiling { Tiling, area_of, specks_in }
@@ -44,7 +49,7 @@ pub fn share(project: Project, stage: Stage) -> Share {
 
   // It's the exact share of the area, counted in specks of any size that's small enough.
   claim every depth: Size {
-    if every _, tiling in project.cells { tiling.is_coarser_than(depth) } {
+    if is_split_at_most(project, depth) {
       result.hundredths_of_percent
         == 10_000 * area_at(project, stage, depth) / (project.cells.size * specks_in(0, depth))
     }
@@ -63,6 +68,7 @@ pub fn share(project: Project, stage: Stage) -> Share {
   Share { squares: squares_by_depth.sum(), hundredths_of_percent: hundredths / project.cells.size }
 }
 
+// Counts the squares that have been split no times, once, twice and so on.
 fn count_by_depth(project: Project, stage: Stage) -> List<Size> {
   claim result.sum() == project.cells.entry_list().sum(cell => squares_at(cell.value, stage))
   claim every depth: Size {
@@ -70,7 +76,7 @@ fn count_by_depth(project: Project, stage: Stage) -> List<Size> {
   }
 
   claim every depth: Size {
-    if every _, tiling in project.cells { tiling.is_coarser_than(depth) } { result.size <= depth }
+    if is_split_at_most(project, depth) { result.size <= depth + 1 }
   }
 
   var counts = List<Size>()
@@ -86,7 +92,7 @@ fn count_cell(edit counts: List<Size>, tiling: Tiling, stage: Stage) {
   }
 
   claim every depth: Size {
-    if tiling.is_coarser_than(depth) and old counts.size <= depth { counts.size <= depth }
+    if tiling.is_split_at_most(depth) and old counts.size <= depth + 1 { counts.size <= depth + 1 }
   }
 
   for quarters, square in tiling.squares {
@@ -110,7 +116,7 @@ fn count_square(edit counts: List<Size>, splits: Size) {
 fn hundredths_of_cell(counts: [Size]) -> Int {
   claim result >= 0
   claim every depth: Size {
-    if counts.size <= depth {
+    if counts.size <= depth + 1 {
       result == 10_000 * area_from(counts, 0, depth) / specks_in(0, depth)
     }
   }
@@ -119,7 +125,7 @@ fn hundredths_of_cell(counts: [Size]) -> Int {
   for splits, count in reverse counts {
     invariant area >= 0
     invariant every depth: Size {
-      if counts.size <= depth {
+      if counts.size <= depth + 1 {
         area == 10_000 * area_from(counts, splits, depth) / specks_in(splits, depth)
       }
     }
@@ -131,6 +137,10 @@ fn hundredths_of_cell(counts: [Size]) -> Int {
 }
 
 // The rest are the terms that the claims use, and their lemmas.
+
+pub spec fn is_split_at_most(project: Project, depth: Int) -> Bool {
+  every _, tiling in project.cells { tiling.is_split_at_most(depth) }
+}
 
 spec fn squares_at(tiling: Tiling, stage: Stage) -> Int {
   tiling.squares.entry_list().count(square => is_at(square.value, stage))
@@ -177,7 +187,7 @@ proof fn one_more_square(was: [Size], now: [Size], splits: Int, from: Int, depth
 }
 
 proof fn area_is_whole(project: Project, stage: Stage, depth: Size) {
-  require every _, tiling in project.cells { tiling.is_coarser_than(depth) }
+  require is_split_at_most(project, depth)
 
   spec whole = project.cells.size * specks_in(0, depth)
   claim area_at(project, stage, depth) <= whole

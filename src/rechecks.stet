@@ -1,8 +1,9 @@
 // Which trusted squares still need a recheck, in the course of one deal. A recheck is the job of
 // judging an approved square again, and it ends in a confirmation or a rejection.
+import ./coverage { is_split_at_most }
 import ./grid { SquareId }
 import ./project { Project, is_listed }
-import ./tally { Tally, approved_area, is_fine_enough, needs_more }
+import ./tally { Tally, approved_area, needs_more }
 import ./volunteer { Volunteer }
 
 pub type Rechecks {
@@ -119,7 +120,7 @@ pub spec fn has_due_approver(project: Project, id: SquareId) -> Bool {
   any depth: Size {
     confirmed = approved_area(project, approval.reviewer, :confirmed, depth)
     trusted = approved_area(project, approval.reviewer, :trusted, depth)
-    is_fine_enough(project, depth)
+    is_split_at_most(project, depth)
       and needs_more(project.roster, approval.reviewer, confirmed, trusted)
   }
 }

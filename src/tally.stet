@@ -1,6 +1,6 @@
 // How much of each approver's trusted ground is confirmed, and who is due for rechecks.
 import big { Integer }
-import ./coverage { Stage, is_at }
+import ./coverage { Stage, is_at, is_split_at_most }
 import ./project { Project }
 import ./standing { Roster }
 import ./tiling { Tiling, specks_in }
@@ -10,11 +10,12 @@ import ./volunteer { Volunteer }
 data Areas { trusted: Integer, confirmed: Integer }
 
 // Areas are exact counts of specks, which are what's left of a cell after `depth` splits. A square
-// can be split to any depth, so those counts may not fit in an Int.
+// can be split to any depth, so those counts may not fit in an Int. coverage.stet says why its
+// own shares can do without big integers.
 pub type Tally { pub readonly depth: Size, by_approver: Map<Volunteer, Areas> = Map() }
 
 pub fn Tally.new(project: Project) -> Tally {
-  claim is_fine_enough(project, result.depth)
+  claim is_split_at_most(project, result.depth)
   claim every approver: Volunteer {
     result.trusted(approver) == approved_area(project, approver, :trusted, result.depth)
       and result.confirmed(approver) == approved_area(project, approver, :confirmed, result.depth)
@@ -26,7 +27,7 @@ pub fn Tally.new(project: Project) -> Tally {
 }
 
 fn deepest_split(project: Project) -> Size {
-  claim is_fine_enough(project, result)
+  claim is_split_at_most(project, result)
 
   var deepest: Size = 0
   for _, tiling in project.cells {
@@ -129,11 +130,6 @@ pub spec fn needs_more(roster: Roster, approver: Volunteer, confirmed: Int, trus
   percent = roster.rules.recheck_percent
   percent > 0
     and (100 * confirmed < percent * trusted or roster.record_of(approver).overturned.size > 0)
-}
-
-// Whether every square is a whole number of these specks.
-pub spec fn is_fine_enough(project: Project, depth: Int) -> Bool {
-  every _, tiling in project.cells { tiling.is_coarser_than(depth + 1) }
 }
 
 // The specks of the squares at this stage that have this approver.

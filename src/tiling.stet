@@ -22,7 +22,7 @@ pub type Tiling { pub readonly squares: Map<List<Quarter>, Square>, pub readonly
 
   // The squares' areas add up to the cell's.
   claim every depth: Size {
-    if @is_coarser_than(depth) { area_of(@squares, depth) == specks_in(0, depth) }
+    if @is_split_at_most(depth) { area_of(@squares, depth) == specks_in(0, depth) }
   }
 
   claim @imagery.is_complete()
@@ -125,11 +125,11 @@ pub fn Tiling.split(edit self, quarters: List<Quarter>) {
   }
 
   prove every depth: Size {
-    if @is_coarser_than(depth) { quarters.size + 1 < depth }
+    if @is_split_at_most(depth) { quarters.size + 1 <= depth }
   }
 
   prove every depth: Size {
-    if @is_coarser_than(depth) { (old self).is_coarser_than(depth) }
+    if @is_split_at_most(depth) { (old self).is_split_at_most(depth) }
   }
 
   prove every depth: Size {
@@ -237,8 +237,9 @@ pub spec fn specks_in(splits: Int, depth: Int) -> Int {
   Int(4).power(max(depth - splits, 0))
 }
 
-pub spec fn Tiling.is_coarser_than(self, depth: Int) -> Bool {
-  every quarters, _ in @squares { quarters.size < depth }
+// If so, every square is a whole number of those specks.
+pub spec fn Tiling.is_split_at_most(self, depth: Int) -> Bool {
+  every quarters, _ in @squares { quarters.size <= depth }
 }
 
 pub spec fn area_of(squares: Map<List<Quarter>, Square>, depth: Int) -> Int {
