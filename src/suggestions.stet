@@ -2,18 +2,18 @@
 import ./grid { SquareId }
 import ./project { Project, has_no_repeats, is_listed }
 import ./rechecks { Rechecks, has_due_approver }
-import ./square { Square, Status }
+import ./square { Square }
 import ./tally { Tally }
 import ./volunteer { Volunteer }
 
-// The lowest rank is offered first. Reviewers are asked to untangle earlier work. Beginners start
-// on empty squares, and never get a job that has no rank for them.
-pub table Job | reviewer_rank: Int | beginner_rank: Int? {
-  review      | 0                  | none
-  recheck     | 1                  | none
-  fix         | 2                  | 2
-  update      | 3                  | 1
-  map         | 4                  | 0
+// Reviewers are offered the lowest rank first, so that they untangle earlier work. Beginners start
+// from the other end, on empty squares, and stop short of rechecks and reviews.
+pub table Job | rank: Int {
+  review      | 0
+  recheck     | 1
+  fix         | 2
+  update      | 3
+  map         | 4
 }
 
 pub data Task { job: Job, square: SquareId }
@@ -24,12 +24,14 @@ data Fit { is_not_own_fix: Bool, times_offered: Int, rank: Int, distance: Int, p
 
 Fit is Ordered
 
-table job_for(status: Status) -> Job? {
-  :unmapped    => :map
-  :outdated    => :update
-  :rejected(_) => :fix
-  :mapped(_)   => :review
-  :approved(_) => none  // Whether it needs a recheck is for Rechecks to say.
+fn job_for(square: Square, volunteer: Volunteer, is_qualified: Bool) -> Job? {
+  match square.status {
+    :unmapped => :map
+    :outdated => :update
+    :rejected(_) => :fix
+    :mapped(_) => if is_qualified and not square.has_mapper(volunteer) { :review } else { none }
+    :approved(_) => none  // Whether it needs a recheck is for Rechecks to say.
+  }
 }
 
 // Deals up to `count` squares to each of these volunteers in turn, best first. A square that's been
@@ -137,7 +139,7 @@ fn deal_to(
 // Whether it's their own work to fix, or a job that outranks rechecks and that nobody was dealt.
 fn is_urgent(fit: Fit, job: Job) -> Bool {
   is_own_fix = not fit.is_not_own_fix
-  is_own_fix or (fit.times_offered == 0 and job.reviewer_rank < Job.recheck.reviewer_rank)
+  is_own_fix or (fit.times_offered == 0 and job.rank < Job.recheck.rank)
 }
 
 // Picks the best few in one pass. `sorted.smallest` does that too, but a proof can't tell that its
@@ -210,14 +212,11 @@ fn fits(
     invariant are_distinct(found)
     invariant every each in found { each.0.position < position }
 
-    job = job_for(square.status) else continue
-    rank = if is_qualified { job.reviewer_rank } else { job.beginner_rank else continue }
-    if job is :review and square.has_mapper(volunteer) { continue }
-
+    job = job_for(square, volunteer, is_qualified) else continue
     fit = Fit {
       is_not_own_fix: not (square.status is :rejected(mapper) and mapper == volunteer),
       times_offered: times_offered[position],
-      rank,
+      rank: if is_qualified { job.rank } else { -job.rank },
       distance: id.cell.distance_from(last_cell),
       position,
     }
