@@ -1,16 +1,17 @@
 # Disaster Map Square Review
 
-After an earthquake, volunteers trace buildings from aerial pictures, one grid square at a time.
-This library folds a log of their work into trusted coverage, tracks who may review, and suggests
-what each person should do next. A small command drives it.
+After an earthquake, volunteers trace buildings from aerial pictures, one grid square at a time, and
+review each other's work. This library reads a log of that work, and tells the coordinator how much
+of the map can be trusted, who may review, and what each person should do next. A small command
+drives it.
 
 ## Running it
-    stet build
-    tmp/main report example/setup.json example/log.txt          # coverage, standing and next squares
-    tmp/main squares example/setup.json example/log.txt         # every current square
-    tmp/main next example/setup.json example/log.txt Sue Dee -n 2   # work for those who are here
+The command takes two files: a setup, which describes the project, and the log.
 
-The first prints this, and lists the log's two refused lines on standard error:
+    stet build
+    tmp/main report example/setup.json example/log.txt
+
+That prints this report:
 
     status             area  squares
     trusted          12.50%        2
@@ -27,12 +28,33 @@ The first prints this, and lists the log's two refused lines on standard error:
     rex        mapper           0         0      0 of 0        1          -  map B3, map A2, map A3
     sue        reviewer         0         0      0 of 3        0      0.00%  review B2.ne, review B2.sw, review B2.se
 
-Shares are of the area, and are rounded down. A line that breaks a rule is refused, and the report
-goes on. The exit code is 1, with no report, if the setup or a line makes no sense, 2 for a wrong
-command line or a file that can't be read, and 3 if the report or a refusal couldn't be written.
-The report is still printed if only refusals were lost.
+Two lines of that log break a rule. They change nothing, and are listed on standard error:
 
-**The setup** is JSON, as in [example/setup.json](example/setup.json).
+    line 11 refused: they mapped that square, or one that it was split from
+    line 23 refused: they aren't qualified to review
+
+There are two more commands. `squares` lists every current square, with its status, the date of its
+imagery and who worked on it. `next` deals work to just the people that you name, who may be new.
+
+    tmp/main squares example/setup.json example/log.txt
+    tmp/main next example/setup.json example/log.txt Sue Dee -n 2
+
+## Writing the setup
+The setup is JSON. This is [example/setup.json](example/setup.json):
+
+```json
+{
+  "area": ["A1:D2", "A3:B3"],
+  "imagery_taken": "2023-02-07T10:00:00Z",
+  "first_reviewers": ["Rex", "Sue"],
+  "rules": {
+    "approvals_to_promote": 2,
+    "max_rejected_percent": 40,
+    "overturns_to_demote": 2,
+    "max_overturned_percent": 25
+  }
+}
+```
 
 | Field | Meaning |
 |-|-|
@@ -45,52 +67,93 @@ The report is still printed if only refusals were lost.
 | `rules.max_overturned_percent` | if that's more than this share of the approvals that they gave (0 by default) |
 | `rules.recheck_percent` | An approver's squares are dealt for a recheck while less than this share of their trusted area is confirmed, or while they have any overturn. With 0, the default, none are |
 
-A piece of work is the ground that a volunteer maps for the first time in one line. Splitting it,
-resetting it or mapping it again makes no more pieces. The report's `approved` counts those that
-hold an approval's credit.
+A piece of work is the ground that a volunteer maps for the first time in one line of the log.
+Splitting it, resetting it or mapping it again makes no more pieces.
 
-A second reviewer who agrees with an approval confirms the square, and one who disagrees rejects it.
-A confirmation counts as an approval that they gave, so it can be overturned too. The report's
-`confirmed` row is a part of `trusted`, and its `confirmed` column is the confirmed share of the
-trusted area that each volunteer approved. NOTES.md has the rules in full.
+## Writing the log
+The log has one event on each line, oldest first, as in [example/log.txt](example/log.txt). A `#`
+starts a comment, and lines end in LF or CR LF. Give `-` in its place to read standard input.
 
-A square whose tracing isn't on the map can be reset. It's unmapped again, its `mapped by` is
-cleared, and nobody is blamed or loses credit. Those who mapped it before still can't approve or
-confirm it.
+| Line | Meaning |
+|-|-|
+| `mapped B2 by Ann Lee` | Ann traced the square, and it now awaits review. |
+| `split B2` | The square becomes its quarters, `B2.nw`, `B2.ne`, `B2.sw` and `B2.se`, which can be split too. |
+| `approved B2.nw by Rex` | A reviewer accepts the tracing, and the square is trusted. |
+| `confirmed B2.nw by Uma` | A second reviewer agrees with the approval. |
+| `rejected B2.nw by Sue` | A reviewer sends the tracing back. Here that overturns Rex's approval and Uma's confirmation. |
+| `reset B2.se` | The tracing isn't on the map after all. The square is unmapped again, and nobody is blamed or loses credit. |
+| `imagery A1:C2 taken 2023-02-21T09:00:00Z` | There are new pictures of a square or of a block of any size, which outdate the work that used older ones. |
 
-**The log** has one event on each line, oldest first, and `-` reads it from standard input. Lines
-end in LF or CR LF. A square's quarters are nw, ne, sw and se. Imagery covers a square, or a block
-of any size. It's refused if it's newer on no spot of the area, which may mean that its date or an
-earlier picture's was mistyped. A `#` starts a comment. After a name it needs a space on both sides,
-and inside a name on neither, as in `Team#2`.
+## Reading the report
+The first table gives each status its share of the area, rounded down, and its count of squares.
 
-    mapped B2 by Ann Lee
-    split B2
-    approved B2.nw by Rex
-    confirmed B2.nw by Uma
-    rejected B2.nw by Sue    # This overturns Rex's approval and Uma's confirmation.
-    reset B2.se              # Ann's tracing there was lost.
-    imagery A1:C2 taken 2023-02-21T09:00:00Z
+| Status | Meaning | Job |
+|-|-|-|
+| trusted | It has an approval that still stands. | `recheck`: judge it again, and confirm or reject it. |
+| confirmed | It's trusted, and a second reviewer agrees. This row is a part of the one above. | |
+| awaiting review | It's mapped and has no verdict, or its approver was demoted. | `review`: approve or reject it. |
+| rejected | A reviewer sent its tracing back. | `fix`: correct the tracing. |
+| outdated | Newer pictures came after it was traced. | `update`: trace it from the new pictures. |
+| unmapped | Nobody has traced it, or it was reset. | `map`: trace it. |
 
-Before you join two logs, see that the first ends in a newline. An event that's joined onto a name
-stops the report as "two events". That's any name in which a word ends in `mapped`, `split`,
-`reset`, `approved`, `confirmed`, `rejected` or `imagery`, in any case, and the next word is a
-square or a block. Comments are free text, so **an event that's joined onto a comment is lost**,
-with no warning.
+A finished `fix`, `update` or `map` is logged as `mapped`. The second table has a row for each
+volunteer, whose `approved`, `rejected` and `overturned` start again when they're demoted.
 
-The setup and `next` refuse a name that the log couldn't hold, as they do a blank one. That's one
-that reads as two events, or has a word that begins or ends with `#`, as `Team #2` does.
+| Column | Meaning |
+|-|-|
+| `standing` | A `reviewer` is qualified to approve, confirm and reject. A `mapper` can only map. |
+| `approved` | This many pieces of their work hold the credit of an approval. |
+| `rejected` | Their work was rejected this many times. |
+| `overturned` | Sue's "0 of 3" says that she gave three approvals or confirmations, and that no other reviewer has rejected any of them. |
+| `demoted` | They were demoted this many times. |
+| `confirmed` | This share of the trusted area that they approved is confirmed. A dash says that they have no such area. |
+| `next` | These are their suggested jobs, best first. There are up to three, or as many as `-n` asks for. |
+
+## When something is wrong
+A line that breaks a rule is refused, and the report goes on. That includes imagery that's newer on
+no spot of the area, which may mean that its date or an earlier picture's was mistyped.
+
+The exit code is 1, with no report, if the setup or a line makes no sense, or has a date in the
+future. It's 2 for a wrong command line or a file that can't be read, and 3 if the report or a
+refusal couldn't be written. The report is still printed if only refusals were lost.
+
+Two kinds of name stop the report, since the line could be misread. The setup and `next` refuse them
+too, as they do a blank one.
+- One has a word that begins or ends with `#`, as `Team #2` does. After a name, a comment's `#`
+  needs a space on both sides, and inside a name on neither, as in `Team#2`.
+- The other reads as "two events", as `Rexreset A1` does. That's any name in which a word ends in
+  one of the seven words that begin an event, in any case, and the next word is a square or a block.
+
+## Limits that a coordinator should know
+- **A stretch of log that's pasted twice counts twice.** That can demote a reviewer, or make a
+  square trusted on pictures that nobody traced.
+- **One person under two spellings can approve their own work.** Case, spacing and invisible
+  characters make no difference, but `Rex`, `Rex.` and `Rex and Bo` are three volunteers, and a
+  look-alike letter of another alphabet makes a fourth. Names aren't checked against a list.
+- **An event that's joined onto a comment is lost,** with no warning. Before you join two logs, see
+  that the first ends in a newline.
+- **A date that's mistyped forward, but is already past, gets the real pictures refused** until that
+  line is corrected. Meanwhile the squares that they should outdate stay trusted.
+- **A refused mapping bars nobody.** If Rex logs `A1.nw` before `split A1`, he can later approve
+  someone else's tracing of that quarter.
+- **Approving or confirming quarters pads the share that demotion uses,** since each line counts as
+  one approval, however small its square is.
+- **An approval can't be overturned once its square is reset or mapped again.** Its mapper keeps the
+  credit, and its reviewer's record stays clean.
+- **Nothing reserves a square.** Two runs of `next` can send two people to the same job.
+- **The report doesn't say when nobody can review a square.** If every reviewer has mapped it, it
+  goes on awaiting review, even while everyone has "nothing to do".
 
 ## Using the library
-From a file in src/:
+This is [example/library.stet](example/library.stet):
 
 ```stet
-import ./coverage
-import ./formats
-import ./project { Project }
-import ./suggestions
+import /src/coverage
+import /src/formats
+import /src/project { Project }
+import /src/suggestions
 
-const setup: [u8] = embed "../example/setup.json"
+const setup: [u8] = embed "setup.json"
 
 fn main() {
   var state = Project.new(formats.read_setup(setup), Clock.now())
@@ -99,144 +162,90 @@ fn main() {
     state.apply(event) catch refusal { Console.print(refusal.message) }
   }
 
-  Console.print(coverage.share(state, :trusted).percent())  // 10.00%
+  Console.print(coverage.share(state, :trusted).percent())
   for plan in suggestions.suggest(state, state.roster.records.keys(), 1) {
-    for task in plan.tasks { Console.print("{plan.volunteer}: {task.job.name} {task.square}") }
+    for task in plan.tasks {
+      Console.print("{plan.volunteer}: {task.job.name} {task.square}")
+    }
   }
 }
 ```
 
-The library reads no clock. `Project.new` takes the present time, and a caller that keeps running
-gives it again by `state.set_present(Clock.now())`. Imagery that's dated later is refused, in the
-setup by a `BadSetup`, and in an event by a `Refusal`. An area over the limit is a `BadSetup` too.
-Imagery that's newer on no spot of the area fails with the `Refusal` `:old_imagery`.
+`stet run example/library.stet` runs it, and prints:
 
-`Volunteer.read` returns none for a name that's blank or that the log couldn't hold, and
-`Volunteer.parse` fails with the reason.
+    they mapped that square, or one that it was split from
+    10.00%
+    rex: map B1
+    sue: map A2
+    ann: map B2
 
-A second look is the event `:confirmed(id, reviewer)`, which sets the square's `confirmation`, and
-`suggest` deals the job `:recheck`. `coverage.share(state, :confirmed)` gives the confirmed part of
-`:trusted`. `tally.Tally.new(state)` has each approver's `confirmed_share`, and whether one `is_due`.
-
-A reset is the event `:reset(id)`. The square keeps its `mappers`, and clears each one's `is_on_map`
-until they map it again.
+- The library reads no clock. `Project.new` takes the present time, and a caller that keeps running
+  gives it again by `state.set_present(Clock.now())`.
+- `Project.new` fails with a `BadSetup` if the imagery is dated later than that, or the area is over
+  the limit. `apply` fails with a `Refusal`, such as `:future_imagery` or `:old_imagery`.
+- You can build an event yourself. `Volunteer.read` returns none for a name that's blank or that the
+  log couldn't hold, and `Volunteer.parse` fails with the reason.
+- The event `:confirmed(id, reviewer)` sets the square's `confirmation`, and `suggest` asks for one
+  by the job `:recheck`. `coverage.share(state, :confirmed)` gives the confirmed part of `:trusted`.
+  `tally.Tally.new(state)` has each approver's `confirmed_share`, and whether one `is_due`.
+- After the event `:reset(id)`, the square keeps its `mappers`, and each one's `is_on_map` is false
+  until they map it again.
 
 ## What's proved
-These hold for every setup and every sequence of events. The proofs cover the library, from the
-events that `apply` is given to the values that come back. Reading the files, handing each event to
-`apply` (which the command does by `replay`) and printing the tables are only tested.
+The proofs hold for every setup and every sequence of events. They cover the library, from the
+events that `apply` is given to the values that come back. They're about calls that return, so they
+don't rule out a panic. A person in them is a name in the log.
 
-In these rules, a person is a name in the log. Telling that two spellings are the same name is only
-tested, and someone who is logged under two different names can approve their own work.
+These are the three rules of [SPEC.md](SPEC.md):
+1. **Nobody approves a square that they mapped.** Once their mapping is accepted, they can never
+   approve or confirm that square or any part of it, even after a reset.
+2. **The current squares cover the area exactly once,** and the area never changes.
+3. **An approval counts only if its reviewer was qualified at the time, and its imagery is still
+   current.** Accepted imagery that's newer on any spot of a square ends its approval, and the
+   square has to be mapped again. Mapping that's logged after new pictures is taken to have used
+   them.
 
-**Squares**
-- Once someone's mapping is accepted, they can never approve that square or any part of it, even
-  after a reset.
-- Mapping sends a square for review, even if it was approved, and makes nobody else its mapper.
-- A square that's waiting for review can be approved by any qualified reviewer who never mapped it,
-  and by nobody else. The only other way to an approval is to inherit it in a split.
-- A waiting or trusted square can be rejected by any qualified reviewer who hasn't mapped it since
-  it was last reset, and by nobody else.
-- The current squares cover the area with no gap or overlap, and the area never changes. The list of
-  squares has each of them once.
-- Accepted imagery that's newer on any spot of a square ends its approval, and the square can't be
-  approved until it's mapped again. Other imagery ends no approval. Mapping that's logged after new
-  pictures is taken to have used them.
-- Each spot keeps the date of its newest pictures, however its square is split. A square's date is
-  that of its oldest spot.
-- Imagery that's dated later than the present time that the library was last given is refused, in
-  the setup and in an event.
-- Other imagery is accepted exactly if it's newer on some spot of the area, so an accepted picture
-  always brings some ground up to its date.
-- A project is refused exactly if its imagery is dated later than that, or its blocks add up to more
-  than 1,000,000 cells. That the refusal comes at once is only tested.
-- An approval ends only if its square is mapped again, reset, rejected or outdated, or its reviewer
-  is demoted. In a split, all four quarters keep it.
-- A refused event changes nothing.
-
-**Resets**
-- Any current square can be reset, and no other. It's then unmapped, with no approval or
-  confirmation, and keeps its imagery dates. Resetting an unmapped square changes nothing.
-- It stays unmapped, as do its quarters if it's split, until it's mapped. It isn't trusted until it
-  has then been approved anew.
-- A reset changes no other square, and nobody's standing, counts, pieces of work or last square.
-  That the square is no longer held for its mapper is only tested.
-
-**Confirmations**
-- A confirmed square is trusted, and its approver and confirmer are two different people, neither of
-  whom mapped it.
-- A trusted square that isn't confirmed yet can be confirmed by any qualified reviewer who never
-  mapped it and didn't give its approval, and by nobody else. The only other way to a confirmation
-  is to inherit it in a split, as all four quarters do.
-- A confirmation never outlasts its approval or passes to another one, so it ends with new mapping,
-  a reset or newer imagery. Otherwise it ends exactly when its own reviewer is demoted, and the
-  square stays trusted.
-- A confirmation counts as an approval that its reviewer gave, and changes nobody else's counts.
-- Rejecting a confirmed square is one rejection for the mapper, and overturns both the approval and
-  the confirmation. Each is overturned at most once, and never by the person who gave it.
-
-**Standing**
-- At the start, just the first reviewers are qualified. After that, someone is qualified exactly if
-  they're a first reviewer who has never been demoted, or their counts meet the promotion rules.
-- Only an approval, a confirmation or a rejection changes anyone's counts, and it changes them as
-  NOTES.md says under Standing.
-- An accepted line makes one piece of work if it maps ground that's new to its mapper, and nothing
-  else makes one. That ground stays in that piece, however it's split, reset or mapped again.
-- A volunteer's `approved` is the number of their pieces that hold a credit, and is never more than
-  the number of their pieces.
-- A reviewer is demoted exactly when an overturn takes them to the coordinator's limits. That leaves
-  them with no standing, approvals or confirmations, and takes back the credit that they gave.
-- Nobody gains standing unless another qualified reviewer approves their mapping, and nobody is
-  demoted unless another qualified reviewer rejects a square that they approved or confirmed.
-
-**Coverage**
-- The trusted figure is the exact share of the area whose approvals stand, rounded down, at any
-  depth of splitting. It's 100% if every square is approved, and less otherwise. Its count of
-  squares is exact too.
-- The confirmed figure is exact in the same way, and so is the confirmed share of the trusted area
-  that each person approved.
-- The other four rows add up their squares exactly. Which squares they count is only tested.
-
-**Suggestions**
-- Each suggested job is one that its square needs, and that the project would accept from that
-  volunteer as it stands now. For a review or a recheck, it would accept either verdict.
-- A recheck is suggested only if `recheck_percent` calls for more second looks at its approver's
-  squares. That rechecks are offered while they're needed, and stop at the percent, is only tested.
-- One set of suggestions gives each recheck to just one person. Another run may give it to someone
-  else, since nothing is reserved.
-- Everyone gets as many different squares as were asked for, or else every job that they could do,
-  apart from rechecks. Which squares come first, and sharing them out, is only tested.
-- With a count of 0, `suggest` doesn't list the squares or tally their areas. The time that this
-  saves is only tested.
-
-## What's checked at run time
-The proofs are about calls that return, and don't rule out a panic.
+These are proved too, and [NOTES.md](NOTES.md) has the rules in detail:
+- **Refusals.** A setup, a verdict, a reset or a picture is accepted exactly when its rules allow.
+  A refused event changes nothing.
+- **Trust.** An approval ends only if its square is mapped again, reset, rejected or outdated, or
+  its reviewer is demoted. A confirmed square has the word of two different people, neither of whom
+  mapped it, and a confirmation never outlasts its approval.
+- **Resets.** A reset square isn't trusted until it's mapped and approved anew. A reset changes no
+  other square, and nobody's standing or counts.
+- **Standing.** People are promoted and demoted exactly by the coordinator's rules, and only by
+  another qualified reviewer's verdict. A demotion ends all of that reviewer's approvals and
+  confirmations. Nobody's `approved` is more than their pieces of work.
+- **Coverage.** The trusted share, the confirmed share and each approver's confirmed share are
+  exact, and then rounded down, at any depth of splitting. The trusted share is 100% just if every
+  square is approved.
+- **Suggestions.** Each job is one that its square needs, and that the project would accept from
+  that person as it stands. Everyone gets as many different squares as were asked for, or else every
+  job that they could do, apart from rechecks. One deal gives a recheck to just one person.
 
 ## What's only tested
-A slow, separate model follows 100 fixed random logs, and more from generated seeds. After every
-step, it's compared on what was refused, each square's status and confirmer, who may review, and the
-suggestions in their order. After every tenth, it's compared on the tables that `report` and
-`squares` print. Ten of the logs also go through the whole command as text. A second model keeps a
-date for each of a cell's 64 specks, and is compared on whether a picture is accepted and which
-approvals it ends.
+- Reading the files, handing their events to `apply`, printing the tables and the exit codes are
+  only tested. So is the reason that's given for a refusal.
+- Telling that two spellings are one name is tested with each character that Unicode defines. Drawn
+  names are given to the setup and the log, to see that both take them for the same person. Each
+  kind of event is joined onto each other kind, to see that the line is never read as one event.
+- A slow, separate model follows 100 fixed random logs, and more from generated seeds. It's compared
+  on what's refused, the squares, who may review, the suggestions and the printed tables. A second
+  model checks which pictures are accepted, and which approvals they end.
+- Only those tests and plain examples check which squares the report's other four rows count, the
+  order of suggestions, how they're shared out and held, and that rechecks are offered while they're
+  needed and stop at the percent.
+- The scripts in test/ try large projects. They check that a line of the log takes time just for the
+  ground that it names, apart from a demotion, which searches every square.
 
-Each character that Unicode defines is tried at the end of a name, to see that a change of case or
-of normal form makes no second volunteer. Invisible characters and direction marks are tried in
-other places too. Letters of different alphabets that look alike are still different (see NOTES.md).
-Each kind of event is joined onto each other kind, to see that the line is never read as one event.
-Drawn names, and short ones made of troublesome parts, are given to the setup and the log, to see
-that both take them for the same person. Reading the files, the reasons for refusals and the exit
-codes have their own tests.
+## How long it takes
+Suggestions take time in proportion to the volunteers times the squares that need a job. `-n 0`
+skips them.
 
-test/large.sh runs each command on 100,000 squares, 900 volunteers and 230,000 lines, where a report
-takes under 2 seconds and about 75 MB. It also reports on the largest area that's allowed.
-Suggestions take time in proportion to volunteers times open squares, so a report on a million cells
-with those volunteers took 26 seconds and 430 MB. A backlog is slower. When 900 reviewers have
-mapped a million cells in random order, and again after new pictures, a report takes 94 seconds and
-660 MB, or about two minutes on a slower machine.
-test/no_offers.sh checks that `report -n 0` takes about as long as `squares`, which on that backlog
-is under 5 seconds.
-test/rechecks.sh deals rechecks of 100,000 trusted squares to 900 reviewers, where a report takes
-about a second and 90 MB. That time grows with reviewers times the squares that are due.
-test/pace.sh checks that a line of the log takes time just for the ground that it names. The
-exception is a demotion, which searches every square.
+| A report for 900 volunteers on | Time | Memory |
+|-|-|-|
+| 100,000 squares, from 230,000 lines | under 2 seconds | 75 MB |
+| 100,000 trusted squares, with rechecks to deal | about a second | 90 MB |
+| A million cells, mostly unmapped | 15 to 26 seconds | 450 MB |
+| A million cells that all await review, each mapped twice | 94 seconds, or about two minutes on a slower machine | 660 MB |
+| That backlog with `-n 0` | under 5 seconds | 660 MB |
