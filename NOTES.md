@@ -35,7 +35,8 @@
 
 **Verdicts**
 - Any qualified reviewer who never mapped a square can approve it while it awaits review. Once it's
-  trusted, one of them other than its approver can confirm it. Confirming a quarter confirms no other.
+  trusted, one of them other than its approver can confirm it. Confirming a quarter confirms no
+  other.
 - A waiting or trusted square can be rejected by any qualified reviewer who hasn't mapped it since
   its last reset. A reset doesn't lift the bar on approving or confirming, even for someone who
   logged the square by mistake, since it has no name on it and reverted tracing can come back.
@@ -94,5 +95,6 @@
 - Tasks are dealt one at a time, best first, and for the rest of that deal a square that's dealt for
   a recheck counts as confirmed. So its approver may stop being due, even within one person's list.
   That can leave someone with fewer tasks than were asked for, or none.
-- `report` deals to everyone in order of name, and `next` to just those named, so the two can differ.
+- `report` deals to everyone in order of name, and `next` to just those named, so the two can
+  differ.
 - With `-n 0`, a dash stands in place of the suggestions.

@@ -226,7 +226,7 @@ These are proved too, and [NOTES.md](NOTES.md) has the rules in detail:
 ## What's only tested
 - Reading the files, handing their events to `apply`, printing the tables and the exit codes are
   only tested. So is the reason that's given for a refusal.
-- Telling that two spellings are one name is tested with each character that Unicode defines. Drawn
+- Telling that two spellings are one name is tested with each character that Unicode defines. Random
   names are given to the setup and the log, to see that both take them for the same person. Each
   kind of event is joined onto each other kind, to see that the line is never read as one event.
 - A slow, separate model follows 100 fixed random logs, and more from generated seeds. It's compared
